@@ -1,0 +1,64 @@
+// The map is a grid of cells, numbered row by row from its north-west corner.
+
+pub const columns = 60
+pub const rows = 40
+pub const cell_count = columns * rows
+
+pub type Cell = Int where 0 <= it < cell_count
+
+// The cases go clockwise. `stride` is the distance to that neighbor, in tenths of a cell.
+pub table Direction | dx: Int | dy: Int | stride: Int | label: Str {
+  north             | 0       | -1      | 10          | "north"
+  north_east        | 1       | -1      | 14          | "north-east"
+  east              | 1       | 0       | 10          | "east"
+  south_east        | 1       | 1       | 14          | "south-east"
+  south             | 0       | 1       | 10          | "south"
+  south_west        | -1      | 1       | 14          | "south-west"
+  west              | -1      | 0       | 10          | "west"
+  north_west        | -1      | -1      | 14          | "north-west"
+}
+
+// Turns clockwise, or the other way if `eighths` is negative.
+pub fn Direction.turned(self, eighths: Int) -> Direction {
+  Direction.all[(Int(self) + eighths).floor_mod(8)]
+}
+
+pub fn Direction.opposite(self) -> Direction {
+  claim result.dx == -@dx and result.dy == -@dy
+
+  @turned(4)
+}
+
+pub fn Direction.is_diagonal(self) -> Bool { @dx != 0 and @dy != 0 }
+
+pub fn column_of(cell: Cell) -> Int { cell % columns }
+pub fn row_of(cell: Cell) -> Int { cell / columns }
+
+// This is none for a place that's off the map.
+pub fn cell_at(column: Int, row: Int) -> Cell? {
+  claim (result is none) == not (0 <= column < columns and 0 <= row < rows)
+  claim if result is some(cell) { column_of(cell) == column and row_of(cell) == row }
+
+  if 0 <= column < columns and 0 <= row < rows { row * columns + column } else { none }
+}
+
+pub fn neighbor(cell: Cell, direction: Direction) -> Cell? {
+  cell_at(column_of(cell) + direction.dx, row_of(cell) + direction.dy)
+}
+
+pub fn is_edge(cell: Cell) -> Bool {
+  claim result == any direction: Direction { neighbor(cell, direction) is none }
+
+  (column, row) = (column_of(cell), row_of(cell))
+  column == 0 or column == columns - 1 or row == 0 or row == rows - 1
+}
+
+pub proof fn neighbors_are_mutual(cell: Cell, direction: Direction) {
+  claim if neighbor(cell, direction) is some(other) {
+    other != cell and neighbor(other, direction.opposite()) == some(cell)
+  }
+}
+
+expect neighbor(59, :east) is none and neighbor(60, :west) is none
+expect neighbor(61, :north_west) == some(0)
+expect Direction.north.turned(-1) == :north_west
