@@ -1,4 +1,5 @@
 // The map is a grid of cells, numbered row by row from its north-west corner.
+import vectors
 
 pub const columns = 60
 pub const rows = 40
@@ -51,6 +52,26 @@ pub fn is_edge(cell: Cell) -> Bool {
 
   (column, row) = (column_of(cell), row_of(cell))
   column == 0 or column == columns - 1 or row == 0 or row == rows - 1
+}
+
+// A place on the map, measured in cells, with y pointing south.
+pub type Point = vectors.Vec2<F64>
+
+pub fn point(x: F64, y: F64) -> Point { vectors.vec2(x, y) }
+
+pub fn center_of(cell: Cell) -> Point { point(F64(column_of(cell)) + 0.5, F64(row_of(cell)) + 0.5) }
+
+// The cell that a point is in, or the nearest one if it's off the map.
+pub fn cell_near(at: Point) -> Cell {
+  at.y.floor().to_int_clamped(0, rows - 1) * columns + at.x.floor().to_int_clamped(0, columns - 1)
+}
+
+pub fn Direction.unit(self) -> Point { point(F64(@dx), F64(@dy)).normalize_or_zero() }
+
+pub fn distance_to_segment(at: Point, from: Point, to: Point) -> F64 {
+  line = to - from
+  share = ((at - from).dot(line) / line.length_squared()).clamp(0.0, 1.0)
+  (at - from.mix(to, share)).length()
 }
 
 pub proof fn neighbors_are_mutual(cell: Cell, direction: Direction) {

@@ -1,8 +1,6 @@
-import ./grid { cell_at }
+import ./helpers { at }
 
 const open_ground = List.filled(cell_count, false)
-
-fn at(column: Int, row: Int) -> Cell { cell_at(column, row) else panic("off the map") }
 
 fn row_through(sand: Sand, cell: Cell) -> List<Int> { sand.depths[cell - 2..cell + 3] }
 

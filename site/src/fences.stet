@@ -1,0 +1,87 @@
+// The player's fences, and where they may stand.
+import ./grid { Cell, Direction, Point, cell_at, center_of, column_of, row_of }
+import ./grounds
+
+pub const fence_count = 5
+
+// A fence shelters sand up to this depth. Above that, the sand is back in the wind.
+pub const fence_height = 7
+
+pub type FenceId = Int where 0 <= it < fence_count
+
+pub data Fence { middle: Cell, along: Direction }
+
+// How many posts there are on each side of the middle one. Diagonal posts are further apart.
+fn Fence.reach(self) -> Int {
+  if @along.is_diagonal() { 2 } else { 3 }
+}
+
+// The cells that it stands in, apart from any that would be off the map.
+pub fn Fence.posts(self) -> List<Cell> {
+  var posts = List<Cell>()
+  for offset in -@reach()..=@reach() {
+    post = cell_at(column_of(@middle) + @along.dx * offset, row_of(@middle) + @along.dy * offset)
+    if post is some(cell) { posts.push(cell) }
+  }
+
+  posts
+}
+
+// Every fence is seven cells long, whichever way it lies.
+pub fn Fence.ends(self) -> (Point, Point) {
+  half = @along.unit() * 3.5
+  (center_of(@middle) - half, center_of(@middle) + half)
+}
+
+pub fn Fence.turned(self) -> Fence { Fence { ..self, along: @along.turned(1) } }
+
+fn Fence.is_on_free_ground(self) -> Bool {
+  @posts().size == 2 * @reach() + 1
+    and @posts().all(post => not grounds.is_wall(post) and not grounds.is_step(post))
+}
+
+fn Fence.touches(self, other: Fence) -> Bool { @posts().any(post => other.posts().has(post)) }
+
+pub type Fences { pub readonly all: List<Fence> }
+  claim @all.size == fence_count
+
+// They begin in a row south of the road, where they do little good.
+pub fn Fences.new() -> Fences {
+  Fences {
+    all: [(6, 36), (14, 36), (22, 36), (30, 36), (38, 36)].map(((column, row)) => Fence {
+      middle: row * grid.columns + column,
+      along: :east,
+    }),
+  }
+}
+
+pub fn Fences.has_room(self, id: FenceId, moved: Fence) -> Bool {
+  for other_id, other in @all {
+    if other_id != id and moved.touches(other) { return false }
+  }
+
+  moved.is_on_free_ground()
+}
+
+// Returns false, and moves nothing, if there's no room for the fence there.
+pub fn Fences.move(edit self, id: FenceId, to: Fence) -> Bool {
+  claim result == old @has_room(id, to)
+  claim @all == if result { (old @all).with_item_at(id, to) } else { old @all }
+
+  if not @has_room(id, to) { return false }
+  @all[id] = to
+  true
+}
+
+// The fence that passes nearest to a point, if any is within `reach`.
+pub fn Fences.near(self, at: Point, reach: F64) -> FenceId? {
+  var nearest: FenceId? = none
+  var least = reach
+  for id, fence in @all {
+    (from, to) = fence.ends()
+    distance = grid.distance_to_segment(at, from, to)
+    if distance <= least { (nearest, least) = (id, distance) }
+  }
+
+  nearest
+}
