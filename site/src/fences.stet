@@ -2,7 +2,7 @@
 import ./grid { Cell, Direction, Point, cell_at, center_of, column_of, row_of }
 import ./grounds
 
-pub const fence_count = 5
+pub const fence_count = 4
 
 // A fence shelters sand up to this depth. Above that, the sand is back in the wind.
 pub const fence_height = 7
@@ -11,9 +11,12 @@ pub type FenceId = Int where 0 <= it < fence_count
 
 pub data Fence { middle: Cell, along: Direction }
 
-// How many posts there are on each side of the middle one. Diagonal posts are further apart.
+// A fence has this many posts on each side of its middle one.
+const half_length = 4
+
+// Diagonal posts are further apart, so a slanting fence needs fewer.
 fn Fence.reach(self) -> Int {
-  if @along.is_diagonal() { 2 } else { 3 }
+  if @along.is_diagonal() { half_length - 1 } else { half_length }
 }
 
 // The cells that it stands in, apart from any that would be off the map.
@@ -27,9 +30,8 @@ pub fn Fence.posts(self) -> List<Cell> {
   posts
 }
 
-// Every fence is seven cells long, whichever way it lies.
 pub fn Fence.ends(self) -> (Point, Point) {
-  half = @along.unit() * 3.5
+  half = grid.point(F64(@along.dx), F64(@along.dy)) * (F64(@reach()) + 0.5)
   (center_of(@middle) - half, center_of(@middle) + half)
 }
 
@@ -48,7 +50,7 @@ pub type Fences { pub readonly all: List<Fence> }
 // They begin in a row south of the road, where they do little good.
 pub fn Fences.new() -> Fences {
   Fences {
-    all: [(6, 36), (14, 36), (22, 36), (30, 36), (38, 36)].map(((column, row)) => Fence {
+    all: [(8, 36), (19, 36), (30, 36), (41, 36)].map(((column, row)) => Fence {
       middle: row * grid.columns + column,
       along: :east,
     }),

@@ -1,11 +1,12 @@
 import ./grid { point }
 import ./helpers { at }
 
-test "a fence has seven posts in a line, or five on a slant" {
+test "a fence has nine posts in a line, or seven on a slant" {
   expect Fence { middle: at(10, 5), along: :east }.posts()
-    == [7, 8, 9, 10, 11, 12, 13].map(x => at(x, 5))
+    == [6, 7, 8, 9, 10, 11, 12, 13, 14].map(x => at(x, 5))
   slanting = Fence { middle: at(10, 5), along: :south_west }
-  expect slanting.posts() == [at(12, 3), at(11, 4), at(10, 5), at(9, 6), at(8, 7)]
+  expect slanting.posts()
+    == [at(13, 2), at(12, 3), at(11, 4), at(10, 5), at(9, 6), at(8, 7), at(7, 8)]
 }
 
 test "the fences begin where they're allowed to be" {
@@ -17,7 +18,7 @@ test "a fence can't be put off the map, on a building, on a step or across anoth
   var fences = Fences()
   expect fences.move(1, Fence { middle: at(10, 10), along: :south })
   before = copy fences
-  for middle in [at(2, 5), at(57, 5), at(17, 15), at(42, 23), at(30, 20), at(48, 24), at(13, 7)] {
+  for middle in [at(3, 5), at(56, 5), at(16, 15), at(42, 23), at(30, 20), at(49, 24), at(14, 6)] {
     expect not fences.move(0, Fence { middle, along: :east })
   }
 
@@ -26,8 +27,8 @@ test "a fence can't be put off the map, on a building, on a step or across anoth
 
 test "a fence can go right up to the edge, or overlap where it was" {
   var fences = Fences()
-  expect fences.move(0, Fence { middle: at(3, 0), along: :east })
   expect fences.move(0, Fence { middle: at(4, 0), along: :east })
+  expect fences.move(0, Fence { middle: at(5, 0), along: :east })
 }
 
 test "a press finds the nearer of two fences, and none from far off" {
@@ -36,5 +37,5 @@ test "a press finds the nearer of two fences, and none from far off" {
   expect fences.move(1, Fence { middle: at(10, 7), along: :east })
   expect fences.near(point(12.0, 6.2), 1.5) == some(0)
   expect fences.near(point(12.0, 6.8), 1.5) == some(1)
-  expect fences.near(point(16.0, 5.5), 1.5) is none
+  expect fences.near(point(17.0, 5.5), 1.5) is none
 }
