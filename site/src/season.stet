@@ -1,0 +1,56 @@
+// One season at the inn, from its first dawn to its last. The same number always has the same
+// weather, whatever the player does.
+import random { Rng }
+import ./airflow { Airflow }
+import ./calendar { day_count, day_of, ticks_per_day }
+import ./drift
+import ./fences { Fence, FenceId, Fences }
+import ./grounds
+import ./sand { Sand }
+import ./weather { Weather }
+
+pub type Season {
+  pub readonly number: Int,
+  pub readonly tick: Int = 0,
+  pub readonly forecast: List<Weather>,
+  pub readonly sand: Sand,
+  pub readonly fences: Fences,
+  pub readonly air: Airflow,
+  rng: Rng,
+}
+  claim @sand.walls == grounds.walls
+
+pub fn Season.new(number: Int) -> Season {
+  var rng = random.new(number)
+  forecast = weather.forecast(edit rng)
+  sand = Sand(grounds.walls, weather.first_slabs(edit rng))
+  fences = Fences()
+  air = Airflow(forecast[0].toward, fences.all)
+  Season { number, forecast, sand, fences, air, rng }
+}
+
+// The last day's weather goes on through the last morning.
+pub fn Season.day(self) -> Int { min(day_of(@tick), day_count - 1) }
+pub fn Season.weather(self) -> read Weather { @forecast[@day()] }
+
+pub fn Season.is_over(self) -> Bool { day_of(@tick) >= day_count }
+
+pub fn Season.advance(edit self) {
+  if @is_over() { return }
+
+  today = copy @weather()
+  for cell in today.inflow(@tick - @day() * ticks_per_day, edit @rng) { @sand.blow_in(cell) }
+  drift.blow(edit @sand, @air, today.strength.tries, edit @rng)
+
+  @tick += 1
+  if @weather().toward != @air.toward { @air = Airflow(@weather().toward, @fences.all) }
+}
+
+// Returns false if there's no room for the fence there. Its drift stays where it was.
+pub fn Season.move_fence(edit self, id: FenceId, to: Fence) -> ignorable Bool {
+  claim identical(@sand, old @sand)
+
+  if not @fences.move(id, to) { return false }
+  @air = Airflow(@air.toward, @fences.all)
+  true
+}

@@ -1,0 +1,23 @@
+import ./helpers { at }
+
+fn after(take season: Season, ticks: Int) -> Season {
+  for _ in 0..ticks { season.advance() }
+  season
+}
+
+test "a season's number decides its weather" {
+  expect after(Season(5), 20).sand == after(Season(5), 20).sand
+  expect Season(5).forecast != Season(6).forecast
+}
+
+test "the airflow follows the fences, and the wind at dawn" {
+  var season = Season(1)
+  expect season.air.speeds[at(13, 5)] == 1.0
+  expect season.move_fence(0, Fence { middle: at(10, 5), along: :south })
+  expect season.air.speeds[at(13, 5)] == 0.15
+
+  evening = after(season, ticks_per_day - 1)
+  expect evening.air.toward == :east
+  dawn = after(evening, 1)
+  expect dawn.air == Airflow(dawn.forecast[1].toward, dawn.fences.all)
+}
