@@ -57,6 +57,8 @@ pub fn Fences.new() -> Fences {
   }
 }
 
+pub fn Fences.posts(self) -> List<Cell> { @all.flat_map(fence => fence.posts()) }
+
 pub fn Fences.has_room(self, id: FenceId, moved: Fence) -> Bool {
   for other_id, other in @all {
     if other_id != id and moved.touches(other) { return false }

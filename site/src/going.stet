@@ -1,0 +1,40 @@
+// What the sand and the fences mean for someone on foot.
+import ./grid { Cell, cell_count }
+import ./grounds
+import ./route { Going, Terrain }
+import ./sand { Sand }
+
+// Guests can wade through sand up to this depth.
+pub const deepest_wade = 3
+
+pub type Cover = clear | sandy | buried
+
+pub fn cover_of(depth: Int) -> Cover {
+  if depth > deepest_wade { :buried } else if depth >= 2 { :sandy } else { :clear }
+}
+
+pub fn terrain_of(sand: Sand, fence_posts: [Cell]) -> Terrain {
+  // Only a wall, a fence or deep sand ever stops a guest, and each of those always does.
+  claim every cell: Cell {
+    (result.going[cell] is none)
+      == (sand.walls[cell] or sand.depths[cell] > deepest_wade or fence_posts.has(cell))
+  }
+
+  var going = List.filled_by(cell_count, cell => going_at(sand, cell))
+  for done, post in fence_posts {
+    invariant going.size == cell_count
+    invariant every cell: Cell {
+      (going[cell] is none) == (going_at(sand, cell) is none or fence_posts[..done].has(cell))
+    }
+
+    going[post] = none
+  }
+
+  Terrain { going }
+}
+
+fn going_at(sand: Sand, cell: Cell) -> Going? {
+  depth = sand.depths[cell]
+  if sand.walls[cell] or depth > deepest_wade { return none }
+  (if grounds.paved[cell] { 3 } else { 5 }) + 2 * depth
+}

@@ -1,0 +1,159 @@
+// One guest's visit: along the road to a door, to bed, to the well in the morning, and away.
+import ./going { Cover }
+import ./grid { Cell, Direction }
+import ./grounds { Door, Gate }
+import ./route { Terrain, easiest_route, is_cut_off, is_easiest }
+import ./sand { Sand }
+
+// A guest puts in this much effort in each tick.
+pub const pace = 14
+
+// Someone who has no way to go waits this many ticks for one to open.
+pub const patience = 60
+
+// They look again after this many.
+const pause = 3
+
+const shortest_sleep = 40
+
+pub type Stage = arriving | asleep(Door) | fetching_water | leaving | gone
+
+// What a guest will remember when it comes to the guest book.
+pub data Stay {
+  door: Door? = none,
+  has_turned_back: Bool = false,
+  has_had_water: Bool = false,
+  had_sand_in_bed: Bool = false,
+  // The steps on the way in that were through sand, or off the road.
+  rough_steps: Int = 0,
+  ticks_waited: Int = 0,
+}
+
+pub data Guest {
+  key id: Int,
+  stage: Stage = :arriving,
+  stay: Stay = Stay {},
+  wakes_at: Int,
+  // They're walking from `from` to `at`, which is the first step of `route`.
+  from: Cell,
+  at: Cell,
+  route: List<Direction> = [],
+  step_effort: Int = 1,
+  effort_left: Int = 0,
+  // How long they've had no way to go.
+  ticks_stuck: Int = 0,
+}
+
+pub fn Guest.new(id: Int, gate: Gate, wakes_at: Int) -> Guest {
+  Guest { id, wakes_at, from: gate.cell, at: gate.cell }
+}
+
+pub fn Guest.is_outside(self) -> Bool { @stage is :arriving | :fetching_water | :leaving }
+
+// Any one of these cells would do for what the guest wants next.
+pub fn Guest.goals(self, free_doors: [Door]) -> List<Cell> {
+  match @stage {
+    :arriving => free_doors.map(door => door.step)
+    :fetching_water => [grounds.well_step]
+    :leaving => [Gate.west.cell, Gate.east.cell]
+    :asleep(_) | :gone => []
+  }
+}
+
+// Lets one tick pass, and returns true if it's time for the guest to choose their next step.
+pub fn Guest.pass_time(edit self, sand: Sand, tick: Int) -> Bool {
+  claim @at == old @at and @stay.has_turned_back == old @stay.has_turned_back
+  claim @stage == old @stage or (old @stage is :asleep(_) and @stage == :fetching_water)
+  claim if result { @is_outside() }
+
+  if @stage is :asleep(door) {
+    if going.cover_of(sand.depths[door.step]) == :buried { @stay.had_sand_in_bed = true }
+    if tick >= @wakes_at { @stage = :fetching_water }
+    return false
+  }
+
+  @effort_left -= pace
+  @is_outside() and @effort_left <= 0
+}
+
+// The sand never keeps still, so a guest thinks again before every step.
+pub fn Guest.decide(edit self, terrain: Terrain, sand: Sand, free_doors: [Door], tick: Int) {
+  proved require @is_outside()
+  spec goals = old @goals(free_doors)
+  spec is_stuck = is_cut_off(terrain, old @at, goals)
+
+  // Each step is the first of an easiest passable route.
+  claim if @at != old @at {
+    is_easiest(terrain, old @at, goals, @route)
+      and @route.size > 0
+      and terrain.step(old @at, @route[0])?.to == @at
+  }
+
+  // Someone who has a way to go takes it, and nobody gives up on a door or on water while they do.
+  claim is_stuck or @at != old @at or goals.has(@at)
+  claim if @stage != old @stage { is_stuck or goals.has(@at) }
+  claim if @stay.has_turned_back != old @stay.has_turned_back { is_stuck }
+
+  // The only way into a bed is through a door that has one free.
+  claim if @stage is :asleep(door) {
+    old @stage == :arriving and free_doors.has(door) and @at == door.step
+  }
+
+  claim @stage != :arriving or old @stage == :arriving
+
+  @from = @at
+  found = easiest_route(terrain, @at, @goals(free_doors))
+  @route = found else []
+  if found is none {
+    @wait()
+  } else if @route.is_empty() {
+    @arrive(free_doors, tick)
+  } else {
+    @take_step(terrain, sand)
+  }
+}
+
+fn Guest.take_step(edit self, terrain: Terrain, sand: Sand) {
+  step = terrain.step(@at, @route[0]) else panic("a route has only steps that can be taken")
+  @at = step.to
+  @step_effort = step.effort
+  @effort_left += step.effort
+  @ticks_stuck = 0
+
+  is_rough = going.cover_of(sand.depths[@at]) != :clear or not grounds.paved[@at]
+  if @stage == :arriving and is_rough { @stay.rough_steps += 1 }
+}
+
+fn Guest.arrive(edit self, free_doors: [Door], tick: Int) {
+  @ticks_stuck = 0
+  @effort_left = 0
+  match @stage {
+    :arriving => {
+      door = free_doors.first_where(door => door.step == @at) else panic("they're on a step")
+      @stage = :asleep(door)
+      @stay.door = door
+      @wakes_at = max(@wakes_at, tick + shortest_sleep)
+    }
+    :fetching_water => {
+      @stage = :leaving
+      @stay.has_had_water = true
+      @effort_left = 3 * pause * pace
+    }
+    else => @stage = :gone
+  }
+}
+
+fn Guest.wait(edit self) {
+  if @ticks_stuck < patience {
+    @effort_left = pause * pace
+    @ticks_stuck += pause
+    @stay.ticks_waited += pause
+    return
+  }
+
+  // Someone who can't even get out is taken off by a passing camel.
+  if @stage == :arriving { @stay.has_turned_back = true }
+  @stage = if @stage == :leaving { :gone } else { :leaving }
+  @ticks_stuck = 0
+  @effort_left = 0
+}

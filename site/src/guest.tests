@@ -1,0 +1,93 @@
+import ./fences { Fence }
+import ./going { terrain_of }
+import ./helpers { at }
+
+const bare = Sand(grounds.walls)
+
+fn heaped(cell: Cell, slabs: Int) -> Sand { Sand(grounds.walls, List.filled(slabs, cell)) }
+
+// Lets a guest go about their business in sand that keeps still, and returns the cells they stood
+// in.
+fn walk_for(
+  edit guest: Guest,
+  ticks: Int,
+  sand: Sand,
+  doors: [Door] = Door.all,
+  fences: [Fence] = [],
+) -> ignorable List<Cell> {
+  terrain = terrain_of(sand, fences.flat_map(fence => fence.posts()))
+  var trail = List<Cell>()
+  for tick in 0..ticks {
+    if guest.pass_time(sand, tick) { guest.decide(terrain, sand, doors, tick) }
+    trail.push(guest.at)
+  }
+
+  trail
+}
+
+test "on a clear day a guest keeps to the road, sleeps, drinks and leaves" {
+  var guest = Guest(0, :west, 200)
+  trail = walk_for(edit guest, 150, bare)
+  expect guest.stage == :asleep(:blue) and trail.all(cell => grounds.paved[cell])
+
+  expect walk_for(edit guest, 450, bare).has(grounds.well_step)
+  expect guest.stage == :gone and guest.at == Gate.east.cell
+  expect guest.stay == Stay { door: :blue, has_had_water: true }
+}
+
+test "a guest goes round a dune on the road, and remembers it" {
+  var guest = Guest(0, :west, 900)
+  dune = heaped(at(10, 31), 250)
+  trail = walk_for(edit guest, 300, dune)
+  expect guest.stage == :asleep(:blue) and guest.stay.rough_steps >= 8
+  expect trail.all(cell => dune.depths[cell] <= 3)
+}
+
+test "a guest passes a door that's buried or full, and takes the next" {
+  var first = Guest(0, :west, 900), second = Guest(1, :west, 900)
+  walk_for(edit first, 300, heaped(Door.blue.step, 40))
+  walk_for(edit second, 300, bare, doors: [:green])
+  expect first.stage == :asleep(:red) and second.stage == :asleep(:green)
+}
+
+test "a guest with no way in waits six seconds, and then turns back" {
+  var guest = Guest(0, :east, 900)
+  blocked = heaped(Door.red.step, 40)
+  walk_for(edit guest, 60, blocked, doors: [:red])
+  expect guest.stage == :arriving
+  walk_for(edit guest, 5, blocked, doors: [:red])
+  expect guest.stage == :gone and guest.stay.has_turned_back and guest.stay.door is none
+}
+
+test "a door that's dug out at the last moment saves the booking" {
+  var guest = Guest(0, :east, 900)
+  walk_for(edit guest, 60, heaped(Door.red.step, 40), doors: [:red])
+  walk_for(edit guest, 200, bare, doors: [:red])
+  expect guest.stage == :asleep(:red) and not guest.stay.has_turned_back
+}
+
+test "fences can shut a guest out too" {
+  var guest = Guest(0, :west, 900)
+  pen = [
+    Fence { middle: at(3, 28), along: :south_east },
+    Fence { middle: at(3, 35), along: :south_west },
+  ]
+  walk_for(edit guest, 70, bare, fences: pen)
+  expect guest.stay.has_turned_back
+}
+
+test "a buried well sends a guest away thirsty" {
+  var guest = Guest(0, :east, 100)
+  walk_for(edit guest, 600, heaped(grounds.well_step, 60), doors: [:red])
+  expect guest.stage == :gone and guest.stay.door == :red
+  expect not guest.stay.has_had_water and not guest.stay.has_turned_back
+}
+
+test "a door that's buried in the night lets sand into the bed" {
+  var guest = Guest(0, :west, 900)
+  walk_for(edit guest, 150, bare)
+  walk_for(edit guest, 5, heaped(Door.red.step, 40))
+  expect not guest.stay.had_sand_in_bed
+  walk_for(edit guest, 5, heaped(Door.blue.step, 40))
+  expect guest.stay.had_sand_in_bed
+}
