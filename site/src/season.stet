@@ -6,6 +6,7 @@ import ./calendar { day_count, day_of, ticks_per_day }
 import ./drift
 import ./fences { Fence, FenceId, Fences }
 import ./grounds
+import ./register { Register }
 import ./sand { Sand }
 import ./weather { Weather }
 
@@ -16,6 +17,7 @@ pub type Season {
   pub readonly sand: Sand,
   pub readonly fences: Fences,
   pub readonly air: Airflow,
+  pub readonly register: Register,
   rng: Rng,
 }
   claim @sand.walls == grounds.walls
@@ -26,14 +28,17 @@ pub fn Season.new(number: Int) -> Season {
   sand = Sand(grounds.walls, weather.first_slabs(edit rng))
   fences = Fences()
   air = Airflow(forecast[0].toward, fences.all)
-  Season { number, forecast, sand, fences, air, rng }
+  register = Register(edit rng)
+  Season { number, forecast, sand, fences, air, register, rng }
 }
 
 // The last day's weather goes on through the last morning.
 pub fn Season.day(self) -> Int { min(day_of(@tick), day_count - 1) }
 pub fn Season.weather(self) -> read Weather { @forecast[@day()] }
 
-pub fn Season.is_over(self) -> Bool { day_of(@tick) >= day_count }
+pub fn Season.is_over(self) -> Bool {
+  day_of(@tick) >= day_count and @register.has_seen_everyone_off()
+}
 
 pub fn Season.advance(edit self) {
   if @is_over() { return }
@@ -41,6 +46,7 @@ pub fn Season.advance(edit self) {
   today = copy @weather()
   for cell in today.inflow(@tick - @day() * ticks_per_day, edit @rng) { @sand.blow_in(cell) }
   drift.blow(edit @sand, @air, today.strength.tries, edit @rng)
+  @register.advance(@sand, @fences, @tick)
 
   @tick += 1
   if @weather().toward != @air.toward { @air = Airflow(@weather().toward, @fences.all) }

@@ -1,0 +1,104 @@
+// Everyone who comes in a season: who is expected, who is here, and who has left.
+import random { Rng }
+import ./calendar { tick_at }
+import ./fences { Fences }
+import ./going { terrain_of }
+import ./grounds { Door, Gate, beds_per_door }
+import ./guest { Guest, Stay }
+import ./sand { Sand }
+
+const guests_each_day = [3, 4, 4, 5, 5, 6, 6]
+pub const guest_count = guests_each_day.sum()
+
+const bed_count = 3 * beds_per_door
+
+data Booking { id: Int, gate: Gate, due: Int, wakes_at: Int }
+
+pub data Departure { id: Int, tick: Int, stay: Stay }
+
+pub type Register {
+  expected: List<Booking>,
+  pub readonly guests: List<Guest> = [],
+  pub readonly departures: List<Departure> = [],
+}
+  // No bed is shared, and there's a bed for everyone who is on their way in.
+  claim every door: Door { sleepers(@guests, door) <= beds_per_door }
+  claim @guests.count(guest => needs_bed(guest)) <= bed_count
+
+fn sleepers(guests: [Guest], door: Door) -> Int {
+  guests.count(guest => guest.stage == :asleep(door))
+}
+
+fn needs_bed(guest: Guest) -> Bool { guest.stage is :arriving | :asleep(_) }
+
+// Each day's guests come between nine and four, and get up one after another at the next dawn.
+pub fn Register.new(edit rng: Rng) -> Register {
+  var expected = List<Booking>()
+  for day, count in guests_each_day {
+    gap = 7 * calendar.ticks_per_hour / count
+    for place in 0..count {
+      expected.push(Booking {
+        id: expected.size,
+        gate: if rng.chance(0.5) { :west } else { :east },
+        due: tick_at(day, 9) + place * gap + rng.below(gap / 2),
+        wakes_at: tick_at(day + 1, 6) + place * 8,
+      })
+    }
+  }
+
+  Register { expected }
+}
+
+pub fn Register.sleepers(self, door: Door) -> Int { sleepers(@guests, door) }
+
+pub fn Register.has_seen_everyone_off(self) -> Bool { @expected.is_empty() and @guests.is_empty() }
+
+pub fn Register.advance(edit self, sand: Sand, fences: Fences, tick: Int) {
+  @admit(tick)
+  for index in 0..@guests.size { @let_act(index, sand, fences, tick) }
+  @see_off(tick)
+}
+
+// If the last night's guests still have every bed, the next one is held up on the road. That way
+// only sand and fences can turn someone back.
+fn Register.admit(edit self, tick: Int) {
+  next = @expected.first() else return
+  if next.due > tick or @guests.count(guest => needs_bed(guest)) >= bed_count { return }
+  @guests.push(Guest(next.id, next.gate, next.wakes_at))
+  _ = @expected.remove(0)
+}
+
+fn Register.let_act(edit self, index: Int, sand: Sand, fences: Fences, tick: Int) {
+  var guest = copy @guests[index]
+  if guest.pass_time(sand, tick) {
+    guest.decide(terrain_of(sand, fences.posts()), sand, @free_doors(), tick)
+  }
+
+  @guests[index] = guest
+}
+
+fn Register.free_doors(self) -> List<Door> {
+  claim every door: Door {
+    result.has(door) == (sleepers(@guests, door) < beds_per_door)
+  }
+
+  // Nobody arrives to find the inn full.
+  claim if @guests.any(guest => guest.stage == :arriving) { not result.is_empty() }
+
+  proof beds_add_up(@guests)
+  Door.all.filter(door => @sleepers(door) < beds_per_door)
+}
+
+fn Register.see_off(edit self, tick: Int) {
+  index = @guests.find_where(guest => guest.stage == :gone) else return
+  guest = @guests.remove(index)
+  @departures.push(Departure { id: guest.id, tick, stay: guest.stay })
+}
+
+proof fn beds_add_up(guests: [Guest]) {
+  claim guests.count(guest => needs_bed(guest))
+    == guests.count(guest => guest.stage == :arriving)
+      + sleepers(guests, :blue)
+      + sleepers(guests, :red)
+      + sleepers(guests, :green)
+}
