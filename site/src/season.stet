@@ -2,9 +2,11 @@
 // weather, whatever the player does.
 import random { Rng }
 import ./airflow { Airflow }
+import ./broom { Broom }
 import ./calendar { day_count, day_of, ticks_per_day }
 import ./drift
 import ./fences { Fence, FenceId, Fences }
+import ./grid { Cell, Direction }
 import ./grounds
 import ./register { Register }
 import ./sand { Sand }
@@ -18,6 +20,7 @@ pub type Season {
   pub readonly fences: Fences,
   pub readonly air: Airflow,
   pub readonly register: Register,
+  pub readonly broom: Broom = Broom(),
   rng: Rng,
 }
   claim @sand.walls == grounds.walls
@@ -47,6 +50,7 @@ pub fn Season.advance(edit self) {
   for cell in today.inflow(@tick - @day() * ticks_per_day, edit @rng) { @sand.blow_in(cell) }
   drift.blow(edit @sand, @air, today.strength.tries, edit @rng)
   @register.advance(@sand, @fences, @tick)
+  @broom.rest(@tick)
 
   @tick += 1
   if @weather().toward != @air.toward { @air = Airflow(@weather().toward, @fences.all) }
@@ -59,4 +63,9 @@ pub fn Season.move_fence(edit self, id: FenceId, to: Fence) -> ignorable Bool {
   if not @fences.move(id, to) { return false }
   @air = Airflow(@air.toward, @fences.all)
   true
+}
+
+// Returns where the slab was thrown, or none if nothing was swept.
+pub fn Season.sweep(edit self, at: Cell, toward: Direction) -> ignorable Cell? {
+  @broom.sweep(edit @sand, at, toward)
 }
