@@ -1,0 +1,93 @@
+// What each guest makes of their stay. Every remark is about something that happened to them.
+import ./guest { Stay }
+import ./register { Departure }
+import ./remarks
+
+// These go from the worst to the mildest, and each costs some stars.
+pub table Grievance | stars: Int | label: Str {
+  turned_back       | 5          | "Turned back"
+  thirsty           | 2          | "No water"
+  sand_in_bed       | 1          | "Sand in the bed"
+  kept_waiting      | 1          | "Kept waiting"
+  rough_road        | 1          | "A rough road"
+}
+
+// A guest doesn't mind less than this.
+const long_wait = 20
+const many_rough_steps = 8
+
+pub fn Grievance.is_felt(self, stay: Stay) -> Bool {
+  match self {
+    :turned_back => stay.has_turned_back
+    _ if stay.has_turned_back => false
+    :thirsty => not stay.has_had_water
+    :sand_in_bed => stay.had_sand_in_bed
+    :kept_waiting => stay.ticks_waited >= long_wait
+    :rough_road => stay.rough_steps >= many_rough_steps
+  }
+}
+
+pub fn grievances(stay: Stay) -> List<Grievance> { Grievance.all.filter(it => it.is_felt(stay)) }
+
+pub const most_stars = 5
+
+pub fn stars_for(stay: Stay) -> Int {
+  claim 0 <= result <= most_stars
+  claim (result == 0) == stay.has_turned_back
+  claim (result == most_stars) == every grievance: Grievance { not grievance.is_felt(stay) }
+
+  if stay.has_turned_back { return 0 }
+  var stars = most_stars
+  for grievance in Grievance.all {
+    if grievance.is_felt(stay) { stars -= grievance.stars }
+  }
+
+  // Even the worst night was a night under a roof.
+  max(stars, 1)
+}
+
+pub fn total_stars(departures: [Departure]) -> Int { departures.sum(it => stars_for(it.stay)) }
+
+pub data Entry {
+  key id: Int,
+  name: Text,
+  tick: Int,
+  stars: Int,
+  remark: Text,
+  grievances: List<Grievance>,
+}
+
+// A guest writes about the worst thing that happened. Nobody repeats a remark until they've run
+// out.
+pub fn entries(departures: [Departure], season_number: Int) -> List<Entry> {
+  var book = List<Entry>()
+  for departure in departures {
+    felt = grievances(departure.stay)
+    earlier = book.count(entry => entry.grievances.first() == felt.first())
+    book.push(Entry {
+      id: departure.id,
+      name: name_of(departure.id, season_number),
+      tick: departure.tick,
+      stars: stars_for(departure.stay),
+      remark: in_turn(remarks.about(felt.first()), season_number + earlier),
+      grievances: felt,
+    })
+  }
+
+  book
+}
+
+pub fn name_of(guest_id: Int, season_number: Int) -> Text {
+  in_turn(remarks.names, season_number * 7 + guest_id)
+}
+
+fn in_turn(choices: [Text], turn: Int) -> Text { choices[turn.floor_mod(choices.size)] }
+
+// The season's title goes by the share of the stars that were to be had.
+pub table verdict(percent: Int) -> Str {
+  90..=100 => "The jewel of the desert road"
+  75..=89  => "Worth the detour"
+  55..=74  => "Rustic, with texture"
+  35..=54  => "Bring your own shovel"
+  else     => "A dune with a chimney"
+}
