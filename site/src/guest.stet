@@ -44,8 +44,23 @@ pub data Guest {
   ticks_stuck: Int = 0,
 }
 
-pub fn Guest.new(id: Int, gate: Gate, wakes_at: Int) -> Guest {
-  Guest { id, wakes_at, from: gate.cell, at: gate.cell }
+pub fn Guest.new(id: Int, at: Cell, wakes_at: Int) -> Guest { Guest { id, wakes_at, from: at, at } }
+
+// A traveler can see from far off that the road's end is blocked, and comes round to a nearby
+// place on that edge from which there's a way in.
+pub fn way_in(gate: Gate, terrain: Terrain, free_doors: [Door]) -> Cell {
+  steps = free_doors.map(door => door.step)
+  for detour in 0..=12 by 3 {
+    for side in [-1, 1] {
+      cell = grid.cell_at(grid.column_of(gate.cell), grid.row_of(gate.cell) + detour * side)
+        else continue
+      if terrain.going[cell] is not none and easiest_route(terrain, cell, steps) is not none {
+        return cell
+      }
+    }
+  }
+
+  gate.cell
 }
 
 pub fn Guest.is_outside(self) -> Bool { @stage is :arriving | :fetching_water | :leaving }

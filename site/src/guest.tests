@@ -26,7 +26,7 @@ fn walk_for(
 }
 
 test "on a clear day a guest keeps to the road, sleeps, drinks and leaves" {
-  var guest = Guest(0, :west, 200)
+  var guest = Guest(0, Gate.west.cell, 200)
   trail = walk_for(edit guest, 150, bare)
   expect guest.stage == :asleep(:blue) and trail.all(cell => grounds.paved[cell])
 
@@ -36,7 +36,7 @@ test "on a clear day a guest keeps to the road, sleeps, drinks and leaves" {
 }
 
 test "a guest goes round a dune on the road, and remembers it" {
-  var guest = Guest(0, :west, 900)
+  var guest = Guest(0, Gate.west.cell, 900)
   dune = heaped(at(10, 31), 250)
   trail = walk_for(edit guest, 300, dune)
   expect guest.stage == :asleep(:blue) and guest.stay.rough_steps >= 8
@@ -44,14 +44,14 @@ test "a guest goes round a dune on the road, and remembers it" {
 }
 
 test "a guest passes a door that's buried or full, and takes the next" {
-  var first = Guest(0, :west, 900), second = Guest(1, :west, 900)
+  var first = Guest(0, Gate.west.cell, 900), second = Guest(1, Gate.west.cell, 900)
   walk_for(edit first, 300, heaped(Door.blue.step, 40))
   walk_for(edit second, 300, bare, doors: [:green])
   expect first.stage == :asleep(:red) and second.stage == :asleep(:green)
 }
 
 test "a guest with no way in waits six seconds, and then turns back" {
-  var guest = Guest(0, :east, 900)
+  var guest = Guest(0, Gate.east.cell, 900)
   blocked = heaped(Door.red.step, 40)
   walk_for(edit guest, 60, blocked, doors: [:red])
   expect guest.stage == :arriving
@@ -60,14 +60,14 @@ test "a guest with no way in waits six seconds, and then turns back" {
 }
 
 test "a door that's dug out at the last moment saves the booking" {
-  var guest = Guest(0, :east, 900)
+  var guest = Guest(0, Gate.east.cell, 900)
   walk_for(edit guest, 60, heaped(Door.red.step, 40), doors: [:red])
   walk_for(edit guest, 200, bare, doors: [:red])
   expect guest.stage == :asleep(:red) and not guest.stay.has_turned_back
 }
 
 test "fences can shut a guest out too" {
-  var guest = Guest(0, :west, 900)
+  var guest = Guest(0, Gate.west.cell, 900)
   pen = [
     Fence { middle: at(3, 28), along: :south_east },
     Fence { middle: at(3, 35), along: :south_west },
@@ -77,17 +77,26 @@ test "fences can shut a guest out too" {
 }
 
 test "a buried well sends a guest away thirsty" {
-  var guest = Guest(0, :east, 100)
+  var guest = Guest(0, Gate.east.cell, 100)
   walk_for(edit guest, 600, heaped(grounds.well_step, 60), doors: [:red])
   expect guest.stage == :gone and guest.stay.door == :red
   expect not guest.stay.has_had_water and not guest.stay.has_turned_back
 }
 
 test "a door that's buried in the night lets sand into the bed" {
-  var guest = Guest(0, :west, 900)
+  var guest = Guest(0, Gate.west.cell, 900)
   walk_for(edit guest, 150, bare)
   walk_for(edit guest, 5, heaped(Door.red.step, 40))
   expect not guest.stay.had_sand_in_bed
   walk_for(edit guest, 5, heaped(Door.blue.step, 40))
   expect guest.stay.had_sand_in_bed
+}
+
+test "a traveler comes round a dune that has buried the road's end" {
+  expect way_in(:west, terrain_of(bare, []), Door.all) == Gate.west.cell
+
+  dune = heaped(Gate.west.cell, 150)
+  start = way_in(:west, terrain_of(dune, []), Door.all)
+  expect grid.column_of(start) == 0 and dune.depths[start] <= 3
+  expect 3 <= (grid.row_of(start) - 31).abs() <= 6
 }

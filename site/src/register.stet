@@ -4,7 +4,7 @@ import ./calendar { tick_at }
 import ./fences { Fences }
 import ./going { terrain_of }
 import ./grounds { Door, Gate, beds_per_door }
-import ./guest { Guest, Stay }
+import ./guest { Guest, Stay, way_in }
 import ./sand { Sand }
 
 const guests_each_day = [3, 4, 4, 5, 5, 6, 6]
@@ -54,17 +54,18 @@ pub fn Register.sleepers(self, door: Door) -> Int { sleepers(@guests, door) }
 pub fn Register.has_seen_everyone_off(self) -> Bool { @expected.is_empty() and @guests.is_empty() }
 
 pub fn Register.advance(edit self, sand: Sand, fences: Fences, tick: Int) {
-  @admit(tick)
+  @admit(sand, fences, tick)
   for index in 0..@guests.size { @let_act(index, sand, fences, tick) }
   @see_off(tick)
 }
 
 // If the last night's guests still have every bed, the next one is held up on the road. That way
 // only sand and fences can turn someone back.
-fn Register.admit(edit self, tick: Int) {
+fn Register.admit(edit self, sand: Sand, fences: Fences, tick: Int) {
   next = @expected.first() else return
   if next.due > tick or @guests.count(guest => needs_bed(guest)) >= bed_count { return }
-  @guests.push(Guest(next.id, next.gate, next.wakes_at))
+  start = way_in(next.gate, terrain_of(sand, fences.posts()), @free_doors())
+  @guests.push(Guest(next.id, start, next.wakes_at))
   _ = @expected.remove(0)
 }
 
