@@ -18,7 +18,15 @@ fn animate(canvas: HTMLCanvasElement) {
       owed -= 1.0
     }
 
-    picture.draw(Scene { depths: @current.sand.depths, wind: @current.air.toward }, seconds)
+    picture.draw(
+      Scene {
+        depths: @current.sand.depths,
+        wind: @current.air.toward,
+        hour: calendar.hour_of(@current.tick),
+        beds_taken: @current.register.beds_taken(),
+      },
+      seconds,
+    )
   }
 }
 

@@ -55,7 +55,8 @@ pub fn Relief.paint(edit self, wind: Direction) {
       pixel = y * width + x
       phase = F64(x) * ripples_x + F64(y) * ripples_y + depth * 0.35 + @wobble[pixel]
       ripple = (phase - phase.floor() - 0.5).abs() - 0.25
-      color = palette_index(depth + ripple * 0.3, across.of(light_row) + ripple * 0.45)
+      light = across.of(light_row)
+      color = palette_index(depth + ripple * 0.4, light + ripple * (0.4 + max(light, 0.0)))
       for channel in 0..4 { @pixels[pixel * 4 + channel] = @palette[color + channel] }
     }
   }
@@ -128,7 +129,7 @@ fn palette() -> List<u8> {
   for index in 0..shades * shades {
     depth = F32(index / shades) / 16
     color = sand_color(depth, F32(index % shades) / 32 - 2)
-    opacity = smoothstep(0.2, 0.7, depth) * 0.45 + smoothstep(0.6, 1.3, depth) * 0.55
+    opacity = smoothstep(0.2, 0.7, depth) * 0.35 + smoothstep(0.7, 1.0, depth) * 0.65
     for channel in [color.r, color.g, color.b, opacity * 255] {
       bytes.push(u8(channel.to_int_clamped(0, 255)))
     }
@@ -140,9 +141,9 @@ fn palette() -> List<u8> {
 // Sand that's too deep to wade is redder, so that the player can see what will stop a guest.
 fn sand_color(depth: F32, light: F32) -> Rgb {
   deep = smoothstep(-0.35, 0, depth - F32(deepest_wade) - 0.5)
-  level = rgb(240, 186, 118).mix(rgb(232, 148, 74), deep)
-  lit = level.mix(rgb(255, 206, 132), smoothstep(-0.3, 2.6, light))
-  shaded = rgb(212, 148, 102).mix(rgb(182, 96, 58), deep)
+  level = rgb(234, 182, 120).mix(rgb(226, 150, 84), deep)
+  lit = level.mix(rgb(252, 206, 140), smoothstep(-0.3, 2.6, light))
+  shaded = rgb(212, 148, 102).mix(rgb(184, 104, 66), deep)
   darkest = rgb(140, 70, 62)
   lit.mix(shaded.mix(darkest, smoothstep(0.2, 3, -light)), smoothstep(0.2, 0.42, -light))
 }

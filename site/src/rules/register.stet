@@ -51,6 +51,11 @@ pub fn Register.new(edit rng: Rng) -> Register {
 
 pub fn Register.sleepers(self, door: Door) -> Int { sleepers(@guests, door) }
 
+// A door for each guest who is in bed behind it.
+pub fn Register.beds_taken(self) -> List<Door> {
+  @guests.filter_map(guest => if guest.stage is :asleep(door) { some(door) } else { none })
+}
+
 pub fn Register.has_seen_everyone_off(self) -> Bool { @expected.is_empty() and @guests.is_empty() }
 
 pub fn Register.advance(edit self, sand: Sand, fences: Fences, tick: Int) {
