@@ -1,5 +1,6 @@
 import browser
-import ./draw/picture { Picture, Scene }
+import ./draw/picture { Picture }
+import ./draw/scene { Scene }
 import ./rules/calendar
 import ./rules/season { Season }
 
@@ -18,15 +19,7 @@ fn animate(canvas: HTMLCanvasElement) {
       owed -= 1.0
     }
 
-    picture.draw(
-      Scene {
-        depths: @current.sand.depths,
-        wind: @current.air.toward,
-        hour: calendar.hour_of(@current.tick),
-        beds_taken: @current.register.beds_taken(),
-      },
-      seconds,
-    )
+    picture.draw(Scene.of(@current, owed), seconds)
   }
 }
 

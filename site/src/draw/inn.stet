@@ -110,7 +110,7 @@ fn draw_door(pen: Pen, door: Door) {
   for side in [-0.18, 0.18] { disc(pen, "#f4cf6e", foot.x + side, foot.y - 0.9, 0.07) }
 }
 
-fn arch(pen: Pen, color: Str, foot: Point, width: F64, height: F64) {
+pub fn arch(pen: Pen, color: Str, foot: Point, width: F64, height: F64) {
   pen.fill_style = color
   pen.begin_path()
   pen.move_to(foot.x - width / 2.0, foot.y)

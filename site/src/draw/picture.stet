@@ -1,15 +1,16 @@
 // Puts the whole picture together, from the ground up.
 import browser
-import ../rules/grid { Direction }
-import ../rules/grounds { Door }
+import ../rules/grid { columns, rows }
+import ../rules/grounds
+import ../rules/guest { Guest }
 import ./daylight
+import ./figures
 import ./ground
 import ./inn
 import ./pen { Pen, cover_with }
 import ./relief { Relief }
-
-// All that the picture shows, whether it's happening now or being replayed.
-pub data Scene { depths: List<Int>, wind: Direction, hour: F64, beds_taken: List<Door> }
+import ./scene { Scene }
+import ./wind { Dust }
 
 // The dunes take the most work to paint, and change slowly, so they're painted less often.
 const seconds_between_reliefs = 0.045
@@ -18,7 +19,9 @@ pub type Picture {
   pen: Pen,
   ground: Pen,
   dunes: Pen,
+  shelter: Pen,
   relief: Relief,
+  dust: Dust = Dust(),
   since_relief: F64 = 1000.0,
   age: F64 = 0.0,
 }
@@ -29,25 +32,59 @@ pub fn Picture.new(canvas_pen: Pen) -> Picture {
     pen: canvas_pen,
     ground: ground.paint(canvas_pen.canvas.width, canvas_pen.canvas.height),
     dunes: pen.new_layer(relief.width, relief.height),
+    shelter: pen.new_layer(columns, rows),
     relief: Relief(),
   }
 }
 
+// `seconds` is the time since the last frame.
 pub fn Picture.draw(edit self, scene: Scene, seconds: F64) {
   @age += seconds
   @since_relief += seconds
   if @since_relief >= seconds_between_reliefs { @paint_dunes(scene) }
-  cover_with(@pen, @ground)
-  cover_with(@pen, @dunes)
-  inn.draw(@pen, scene.beds_taken)
-  inn.draw_drifts(@pen, @dunes, @relief.depths)
-  inn.draw_in_wind(@pen, scene.wind.unit(), @age)
+  @dust.blow(scene.air, scene.strength, seconds)
+
+  @draw_land(scene)
+  @draw_standing_things(scene)
+  @dust.draw(@pen, scene.air, scene.strength)
   daylight.draw(@pen, scene.hour, scene.beds_taken)
+  for guest in scene.walkers {
+    figures.draw_plea(@pen, guest, figures.position(guest, scene.since_tick))
+  }
 }
 
 fn Picture.paint_dunes(edit self, scene: Scene) {
-  @relief.follow(scene.depths, 1.0 - (-@since_relief / 0.5).exp())
-  @relief.paint(scene.wind)
+  @relief.follow(scene.depths, 1.0 - (-@since_relief / 0.4).exp())
+  @relief.paint(scene.air.toward)
   @dunes.put_image_data(ImageData(@relief.pixels, relief.width, sh: relief.height), 0, 0)
   @since_relief = 0.0
+}
+
+fn Picture.draw_land(self, scene: Scene) {
+  cover_with(@pen, @ground)
+  cover_with(@pen, @dunes)
+  if scene.wind_map is some(air) {
+    wind.draw_shelter(@pen, @shelter, air)
+    wind.draw_lanes(@pen, air, @age)
+  }
+
+  for guest in scene.walkers { figures.draw_route(@pen, guest) }
+}
+
+fn Picture.draw_standing_things(self, scene: Scene) {
+  @draw_guests(scene, guest => grid.row_of(guest.at) < grounds.west_wing.top)
+  inn.draw(@pen, scene.beds_taken)
+  inn.draw_drifts(@pen, @dunes, @relief.depths)
+  inn.draw_in_wind(@pen, scene.air.toward.unit(), @age)
+  for id, fence in scene.fences {
+    figures.draw_fence(@pen, fence, id + 1, @relief.depths, :standing)
+  }
+
+  @draw_guests(scene, guest => grid.row_of(guest.at) >= grounds.west_wing.top)
+}
+
+fn Picture.draw_guests(self, scene: Scene, is_wanted: fn(Guest) -> Bool) {
+  for guest in scene.walkers.filter(is_wanted).sorted_by(guest => guest.at) {
+    figures.draw_guest(@pen, guest, figures.position(guest, scene.since_tick), @age)
+  }
 }

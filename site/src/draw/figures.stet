@@ -1,0 +1,149 @@
+// The things that move about on the sand: fences and guests.
+import browser
+import math { pi, tau }
+import ../rules/fences { Fence, fence_height }
+import ../rules/grid { Point, cell_near, center_of, point }
+import ../rules/guest { Guest, pace, patience }
+import ./inn
+import ./pen { Pen, disc, line, oval, polygon, shadow }
+
+pub type FenceLook = standing | chosen | refused
+
+const slat_count = 21
+
+pub fn draw_fence(pen: Pen, fence: Fence, number: Int, depths: [F64], look: FenceLook) {
+  (from, to) = fence.ends()
+  match look {
+    :standing => {}
+    :chosen => line(pen, "rgb(255 255 255 / 0.6)", 1.5, [from, to])
+    :refused => line(pen, "rgb(214 40 40 / 0.55)", 1.5, [from, to])
+  }
+
+  // The slats of a fence that runs north and south lean a little, or they'd hide each other.
+  feet = List.filled_by(slat_count, slat => from.mix(to, F64(slat) / F64(slat_count - 1)))
+  upright = point(if fence.along.dx == 0 { -0.55 } else { 0.0 }, -1.35)
+  slats = feet.map(foot => upright * showing(depths[cell_near(foot)]))
+  for index, foot in feet {
+    line(pen, shadow, 0.2, [foot, foot - point(1.9, 0.25) * slats[index].y * 0.45])
+  }
+
+  for share in [0.3, 0.75] {
+    line(pen, "#4b3226", 0.09, List.filled_by(slat_count, slat => feet[slat] + slats[slat] * share))
+  }
+
+  for index, foot in feet {
+    is_post = index % 5 == 0
+    line(pen, if is_post { "#4b3226" } else { "#8a5f3c" }, if is_post { 0.26 } else { 0.17 }, [
+      foot,
+      foot + slats[index] * if is_post { 1.15 } else { 1.0 },
+    ])
+  }
+
+  draw_tag(pen, center_of(fence.middle), "{number}")
+}
+
+// The share of a slat that stands clear of the sand. Its tip always shows, so it can be found.
+fn showing(depth: F64) -> F64 { max(1.0 - depth / F64(fence_height), 0.15) }
+
+fn draw_tag(pen: Pen, at: Point, text: Str) {
+  disc(pen, "#fffaf0", at.x, at.y, 0.68)
+  disc(pen, "#17707e", at.x, at.y, 0.56)
+  write(pen, "#fffaf0", at, text)
+}
+
+fn write(pen: Pen, color: Str, at: Point, text: Str) {
+  // A browser may round a font up to its smallest size, so this one is large and scaled down.
+  pen.save()
+  pen.translate(at.x, at.y)
+  pen.scale(0.04, 0.04)
+  pen.font = "bold 20px system-ui, sans-serif"
+  pen.text_align = :center
+  pen.text_baseline = :middle
+  pen.fill_style = color
+  pen.fill_text(text, 0, 1)
+  pen.restore()
+}
+
+const robes = ["#2c4f9e", "#a32a4c", "#1f7a66", "#6a3f9c", "#27303f", "#b8431f", "#12708f"]
+const skins = ["#8a5636", "#e2b088", "#5e3a26", "#c48a5c"]
+
+// `since_tick` is the share of a tick that has gone by, which keeps a walk smooth.
+pub fn position(guest: Guest, since_tick: F64) -> Point {
+  left = (F64(guest.effort_left) - since_tick * F64(pace)) / F64(guest.step_effort)
+  center_of(guest.at).mix(center_of(guest.from), left.clamp(0.0, 1.0))
+}
+
+// Dots mark the rest of the route that a guest has chosen.
+pub fn draw_route(pen: Pen, guest: Guest) {
+  var at = center_of(guest.from)
+  for direction in guest.route {
+    at += point(F64(direction.dx), F64(direction.dy))
+    disc(pen, robes[guest.id % robes.size], at.x, at.y, 0.11)
+  }
+}
+
+pub fn draw_guest(pen: Pen, guest: Guest, foot: Point, seconds: F64) {
+  stride = if guest.from == guest.at { 0.0 } else { (seconds * 11.0 + F64(guest.id)).sin() }
+  facing = if center_of(guest.at).x < center_of(guest.from).x { -1.0 } else { 1.0 }
+  (x, y) = (foot.x, foot.y + 0.3 - stride.abs() * 0.08)
+  robe = robes[guest.id % robes.size]
+
+  oval(pen, shadow, foot.x + 0.35, foot.y + 0.35, 0.75, 0.22)
+  for side in [-1.0, 1.0] {
+    oval(pen, "#3a2620", x + side * (0.1 + stride * 0.22), foot.y + 0.3, 0.17, 0.1)
+  }
+
+  oval(pen, "#94643a", x - facing * 0.4, y - 0.95, 0.3, 0.38)
+  polygon(pen, robe, [
+    point(x - 0.46, y - 0.1),
+    point(x - 0.27, y - 1.3),
+    point(x + 0.27, y - 1.3),
+    point(x + 0.46, y - 0.1),
+  ])
+  disc(pen, robe, x, y - 1.2, 0.29)
+  disc(pen, skins[guest.id % skins.size], x + facing * 0.05, y - 1.6, 0.26)
+  if guest.id % 3 == 0 {
+    oval(pen, "#d9b25f", x, y - 1.75, 0.52, 0.13)
+    oval(pen, "#d9b25f", x, y - 1.86, 0.24, 0.19)
+  } else {
+    oval(
+      pen,
+      if guest.id % 3 == 1 { "#fffaf0" } else { robe },
+      x - facing * 0.03,
+      y - 1.8,
+      0.33,
+      0.22,
+    )
+  }
+}
+
+// A guest who has no way to go shows what they want, in a ring that runs out with their patience.
+pub fn draw_plea(pen: Pen, guest: Guest, foot: Point) {
+  if guest.ticks_stuck == 0 { return }
+  at = point(foot.x.clamp(1.3, F64(grid.columns) - 1.3), max(foot.y - 3.1, 1.3))
+  disc(pen, "#fffaf0", at.x, at.y, 1.15)
+  pen.stroke_style = "#d8352a"
+  pen.line_width = 0.24
+  pen.begin_path()
+  pen.arc(
+    at.x,
+    at.y,
+    1.03,
+    -pi / 2.0,
+    -pi / 2.0 + tau * (1.0 - F64(guest.ticks_stuck) / F64(patience)),
+  )
+  pen.stroke()
+
+  match guest.stage {
+    :arriving => inn.arch(pen, "#70503c", at + point(0.0, 0.55), 0.8, 1.15)
+    :fetching_water => {
+      disc(pen, "#2a8fc0", at.x, at.y + 0.2, 0.4)
+      polygon(pen, "#2a8fc0", [
+        at + point(-0.35, 0.0),
+        at + point(0.0, -0.65),
+        at + point(0.35, 0.0),
+      ])
+    }
+    else => write(pen, "#4a3340", at, "?")
+  }
+}

@@ -1,0 +1,36 @@
+// All that the picture shows, whether it's happening now or being replayed.
+import ../rules/airflow { Airflow }
+import ../rules/calendar
+import ../rules/fences { Fence, FenceId }
+import ../rules/grounds { Door }
+import ../rules/guest { Guest }
+import ../rules/season { Season }
+import ../rules/weather { Strength }
+
+pub data Scene {
+  depths: List<Int>,
+  air: Airflow,
+  strength: Strength,
+  hour: F64,
+  fences: List<Fence>,
+  beds_taken: List<Door>,
+  walkers: List<Guest> = [],
+  // The share of a tick that has gone by since the last one.
+  since_tick: F64 = 0.0,
+  // The wind whose shelters and lanes are marked, if any is.
+  wind_map: Airflow? = none,
+}
+
+pub fn Scene.of(season: Season, since_tick: F64) -> Scene {
+  Scene {
+    depths: season.sand.depths,
+    air: season.air,
+    strength: season.weather().strength,
+    hour: calendar.hour_of(season.tick),
+    fences: season.fences.all,
+    beds_taken: season.register.beds_taken(),
+    walkers: season.register.guests.filter(guest => guest.is_outside()),
+    since_tick,
+    wind_map: season.air,
+  }
+}
