@@ -2,7 +2,7 @@
 import browser
 import math { pi }
 import ../rules/grid { Point, center_of, columns, point }
-import ../rules/grounds { Block, Door, east_wing, hall, well, west_wing }
+import ../rules/grounds { Block, Door, east_lodge, hall, well, west_lodge }
 import ./pen { Pen, box, disc, line, oval, polygon, shadow }
 
 const wall_height = 2.9
@@ -22,8 +22,8 @@ fn edges(block: Block) -> (F64, F64, F64, F64) {
 
 // `beds_taken` has a door for each guest who is in bed behind it.
 pub fn draw(pen: Pen, beds_taken: [Door]) {
-  for block in [west_wing, east_wing, hall] { cast_shadow(pen, block) }
-  for block in [west_wing, east_wing, hall] { draw_block(pen, block) }
+  for block in [west_lodge, east_lodge, hall] { cast_shadow(pen, block) }
+  for block in [west_lodge, east_lodge, hall] { draw_block(pen, block) }
   draw_roof_things(pen)
   draw_dome(pen, 30.5, 14.6)
   for door in Door.all {
@@ -67,14 +67,14 @@ fn draw_block(pen: Pen, block: Block) {
 }
 
 fn draw_roof_things(pen: Pen) {
-  box(pen, "#a8402f", 21.3, 13.75, 2.4, 0.9)
+  box(pen, "#a8402f", 17.3, 14.75, 2.4, 0.9)
   for stripe in 0..4 {
-    box(pen, "#f0c270", 21.55 + F64(stripe) * 0.56, 13.75, 0.2, 0.9)
+    box(pen, "#f0c270", 17.55 + F64(stripe) * 0.56, 14.75, 0.2, 0.9)
   }
 
-  for x in [38.3, 39.0, 39.7] {
-    oval(pen, "#b9683f", x, 14.2, 0.28, 0.36)
-    oval(pen, "#5e3326", x, 13.93, 0.15, 0.08)
+  for x in [42.3, 43.0, 43.7] {
+    oval(pen, "#b9683f", x, 15.2, 0.28, 0.36)
+    oval(pen, "#5e3326", x, 14.93, 0.15, 0.08)
   }
 }
 
@@ -142,7 +142,7 @@ fn draw_well(pen: Pen) {
 // Sand climbs the south walls, by stretching the strip of the dunes' picture that lies before them.
 pub fn draw_drifts(pen: Pen, dunes: Pen, depths: [F64]) {
   scale = F64(dunes.canvas.width) / F64(columns)
-  for block in [west_wing, hall, east_wing, well] {
+  for block in [west_lodge, hall, east_lodge, well] {
     (left, _, right, bottom) = edges(block)
     front = depths[(block.top + block.height) * columns + block.left..][..block.width]
     pen.save()
@@ -193,9 +193,9 @@ pub fn draw_in_wind(pen: Pen, wind: Point, seconds: F64) {
   ])
 
   sway = wind * (0.3 + (seconds * 1.7).sin() * 0.1)
-  draw_palm(pen, point(46.9, 22.4), point(47.9, 18.2) + sway, sway)
-  draw_palm(pen, point(22.0, 12.95), point(21.3, 10.4) + sway, sway)
-  draw_palm(pen, point(39.2, 12.95), point(39.9, 10.9) + sway, sway)
+  draw_palm(pen, point(50.9, 23.4), point(51.9, 19.2) + sway, sway)
+  draw_palm(pen, point(18.0, 13.95), point(17.3, 11.4) + sway, sway)
+  draw_palm(pen, point(43.2, 13.95), point(43.9, 11.9) + sway, sway)
 }
 
 fn draw_palm(pen: Pen, foot: Point, crown: Point, sway: Point) {

@@ -72,7 +72,7 @@ fn Picture.draw_land(self, scene: Scene) {
 }
 
 fn Picture.draw_standing_things(self, scene: Scene) {
-  @draw_guests(scene, guest => grid.row_of(guest.at) < grounds.west_wing.top)
+  @draw_guests(scene, guest => grid.row_of(guest.at) < grounds.west_lodge.top)
   inn.draw(@pen, scene.beds_taken)
   inn.draw_drifts(@pen, @dunes, @relief.depths)
   inn.draw_in_wind(@pen, scene.air.toward.unit(), @age)
@@ -80,7 +80,7 @@ fn Picture.draw_standing_things(self, scene: Scene) {
     figures.draw_fence(@pen, fence, id + 1, @relief.depths, :standing)
   }
 
-  @draw_guests(scene, guest => grid.row_of(guest.at) >= grounds.west_wing.top)
+  @draw_guests(scene, guest => grid.row_of(guest.at) >= grounds.west_lodge.top)
 }
 
 fn Picture.draw_guests(self, scene: Scene, is_wanted: fn(Guest) -> Bool) {

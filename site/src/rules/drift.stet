@@ -31,8 +31,9 @@ pub fn blow(edit sand: Sand, air: Airflow, tries: Int, edit rng: Rng) {
 fn carry(edit sand: Sand, air: Airflow, from: Cell, edit rng: Rng) {
   proved require sand.depths[from] > 0
 
+  side = if rng.chance(0.5) { 1 } else { -1 }
   var at = from
-  while heading(sand, at, air.toward, edit rng) is some(direction) {
+  while heading(sand, at, air.toward, side, edit rng) is some(direction) {
     invariant not sand.walls[at]
 
     next = neighbor(at, direction) else {
@@ -48,13 +49,13 @@ fn carry(edit sand: Sand, air: Airflow, from: Cell, edit rng: Rng) {
   sand.shift(from, at)
 }
 
-// A slab wanders a little, and skids along a wall that it meets. This is none if it's cornered.
-fn heading(sand: Sand, at: Cell, toward: Direction, edit rng: Rng) -> Direction? {
+// A slab wanders a little to its own side, and skids that way along a wall that it meets. This is
+// none if it's cornered.
+fn heading(sand: Sand, at: Cell, toward: Direction, side: Int, edit rng: Rng) -> Direction? {
   claim if result is some(direction) and neighbor(at, direction) is some(next) {
     not sand.walls[next]
   }
 
-  side = if rng.chance(0.5) { 1 } else { -1 }
   first = if rng.chance(0.1) { side } else { 0 }
   for turn in [first, side, side * 2] {
     direction = toward.turned(turn)

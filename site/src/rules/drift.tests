@@ -76,7 +76,9 @@ test "no sand leaves until it has reached the edge, and then all of it does" {
   expect (gone.total(), gone.blown_out) == (0, 100)
 }
 
-test "sand banks up against the inn, and doesn't pass through it" {
-  banked = blown(heap(at(30, 7), 200), Airflow(:south, []), 150)
-  expect slabs_in(banked, 24, 10, 36, 13) > 100 and slabs_in(banked, 27, 20, 33, 23) == 0
+test "sand banks up against the inn, and then goes round it" {
+  air = Airflow(:south, [])
+  banked = blown(heap(at(30, 7), 200), air, 60)
+  expect slabs_in(banked, 27, 10, 33, 12) > 60 and slabs_in(banked, 29, 20, 31, 22) == 0
+  expect slabs_in(blown(banked, air, 400), 27, 10, 33, 12) == 0
 }

@@ -18,7 +18,7 @@ test "a fence can't be put off the map, on a building, on a step or across anoth
   var fences = Fences()
   expect fences.move(1, Fence { middle: at(10, 10), along: :south })
   before = copy fences
-  for middle in [at(3, 5), at(56, 5), at(16, 15), at(42, 23), at(30, 20), at(49, 24), at(14, 6)] {
+  for middle in [at(3, 5), at(56, 5), at(12, 16), at(44, 23), at(30, 20), at(53, 25), at(14, 6)] {
     expect not fences.move(0, Fence { middle, along: :east })
   }
 

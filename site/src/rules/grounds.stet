@@ -7,27 +7,28 @@ fn Block.has(self, cell: Cell) -> Bool {
   @left <= grid.column_of(cell) < @left + @width and @top <= grid.row_of(cell) < @top + @height
 }
 
-pub const west_wing = Block { left: 20, top: 14, width: 7, height: 4 }
+// The inn is three buildings, so that sand can blow between them and no wind buries every door.
+pub const west_lodge = Block { left: 16, top: 15, width: 7, height: 4 }
 pub const hall = Block { left: 27, top: 13, width: 7, height: 7 }
-pub const east_wing = Block { left: 34, top: 14, width: 7, height: 4 }
-pub const well = Block { left: 44, top: 22, width: 3, height: 2 }
+pub const east_lodge = Block { left: 38, top: 15, width: 7, height: 4 }
+pub const well = Block { left: 48, top: 23, width: 3, height: 2 }
 
 pub fn is_wall(cell: Cell) -> Bool {
-  west_wing.has(cell) or hall.has(cell) or east_wing.has(cell) or well.has(cell)
+  west_lodge.has(cell) or hall.has(cell) or east_lodge.has(cell) or well.has(cell)
 }
 
 pub const walls = List.filled_by(cell_count, cell => is_wall(cell))
 
 // A door's step is the cell in front of it, where a guest has to stand to go in.
 pub table Door | step: Cell        | label: Str {
-  blue         | 18 * columns + 23 | "Blue door"
+  blue         | 19 * columns + 19 | "Blue door"
   red          | 20 * columns + 30 | "Red door"
-  green        | 18 * columns + 37 | "Green door"
+  green        | 19 * columns + 41 | "Green door"
 }
 
 pub const beds_per_door = 2
 
-pub const well_step: Cell = 24 * columns + 45
+pub const well_step: Cell = 25 * columns + 49
 
 pub fn is_step(cell: Cell) -> Bool { cell == well_step or Door.all.any(door => door.step == cell) }
 
@@ -49,10 +50,10 @@ pub const road = Paving {
 }
 
 pub const paths: List<Paving> = [
-  Paving { width: 1.5, points: [point(23.5, 18.2), point(23.5, 27.5)] },
+  Paving { width: 1.5, points: [point(19.5, 19.2), point(19.5, 28.5)] },
   Paving { width: 1.5, points: [point(30.5, 20.2), point(30.5, 27.5)] },
-  Paving { width: 1.5, points: [point(37.5, 18.2), point(37.5, 27.5)] },
-  Paving { width: 1.5, points: [point(45.5, 24.2), point(45.5, 30.5)] },
+  Paving { width: 1.5, points: [point(41.5, 19.2), point(41.5, 29.0)] },
+  Paving { width: 1.5, points: [point(49.5, 25.2), point(49.5, 32.0)] },
 ]
 
 fn Paving.covers(self, cell: Cell) -> Bool {
