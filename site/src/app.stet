@@ -1,31 +1,22 @@
-import browser
-import ./draw/picture { Picture }
-import ./draw/scene { Scene }
-import ./rules/calendar
-import ./rules/season { Season }
-
-var current = Season(1)
-
-fn animate(canvas: HTMLCanvasElement) {
-  var picture = Picture(canvas.get_context("2d") else return)
-  var last_frame = await Window.next_frame(), owed = 0.0
-  loop {
-    now = await Window.next_frame()
-    seconds = min(now - last_frame, 250.0) / 1000.0
-    last_frame = now
-    owed += seconds * F64(calendar.ticks_per_second)
-    while owed >= 1.0 {
-      @current.advance()
-      owed -= 1.0
-    }
-
-    picture.draw(Scene.of(@current, owed), seconds)
-  }
-}
+// A game about keeping a desert inn clear of sand. The rules are in rules/, the canvas is painted
+// by draw/, and the rest of the page is in views/.
+import widgets/tooltips { Tooltips }
+import ./game
+import ./views/board { Board }
+import ./views/forecast { Forecast }
+import ./views/top_bar { TopBar }
+import ./views/welcome { Welcome }
 
 view Page() {
-  <main>
-    <h1>{calendar.label(@current.tick)}</h1>
-    <canvas width="1440" height="960" style.width="100%" on.mount={await animate(element)}></canvas>
+  <main class="game dark">
+    <TopBar/>
+    <div class="land">
+      <Board/>
+      <Forecast/>
+    </div>
+    <div class="side-column">
+      if game.phase == :getting_ready { <Welcome/> }
+    </div>
+    <Tooltips/>
   </main>
 }

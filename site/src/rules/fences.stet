@@ -47,14 +47,11 @@ fn Fence.touches(self, other: Fence) -> Bool { @posts().any(post => other.posts(
 pub type Fences { pub readonly all: List<Fence> }
   claim @all.size == fence_count
 
-// They begin in a row south of the road, where they do little good.
+// The first stands across the first day's wind, as an example. The rest wait south of the road.
 pub fn Fences.new() -> Fences {
-  Fences {
-    all: [(8, 36), (19, 36), (30, 36), (41, 36)].map(((column, row)) => Fence {
-      middle: row * grid.columns + column,
-      along: :east,
-    }),
-  }
+  example = Fence { middle: 24 * grid.columns + 11, along: :south }
+  spares = [19, 30, 41].map(column => Fence { middle: 36 * grid.columns + column, along: :east })
+  Fences { all: [example, spares[0], spares[1], spares[2]] }
 }
 
 pub fn Fences.posts(self) -> List<Cell> { @all.flat_map(fence => fence.posts()) }

@@ -73,7 +73,7 @@ pub fn Weather.inflow(self, since_dawn: Int, edit rng: Rng) -> List<Cell> {
 
 // The season opens with crescents that an earlier west wind has left. Each is a column, a row and a
 // number of slabs.
-const first_dunes = [(10, 22, 380), (7, 6, 420), (30, 4, 260), (51, 11, 420), (54, 25, 150)]
+const first_dunes = [(3, 23, 260), (9, 7, 420), (30, 4, 260), (51, 11, 420), (52, 38, 150)]
 
 pub fn first_slabs(edit rng: Rng) -> List<Cell> {
   var cells = List<Cell>()

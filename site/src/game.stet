@@ -1,0 +1,62 @@
+// The season that's being played, and the clock that drives it.
+import router
+import ./rules/calendar { ticks_per_second }
+import ./rules/season { Season }
+
+pub type Phase = getting_ready | playing | paused | over
+
+const highest_season = 9999
+const hurry = 3.0
+
+pub var current = Season(asked_for_season() else any_season())
+pub var phase = Phase.getting_ready
+pub var is_hurrying = false
+
+// The share of a tick that has gone by since the last one.
+pub var since_tick = 0.0
+
+fn asked_for_season() -> Int? {
+  number = try router.query("season")?.to_int()
+  if 1 <= number <= highest_season { number } else { none }
+}
+
+fn any_season() -> Int { 1 + Random.below(highest_season) }
+
+live season_number = @current.number
+
+// The address names the season, so that a friend can be sent the same weather.
+task keep_address {
+  restart on @season_number
+
+  router.replace("?season={@season_number}")
+}
+
+task keep_time {
+  run while @phase == :playing
+
+  var last_frame = await Window.next_frame()
+  while not @current.is_over() {
+    now = await Window.next_frame()
+
+    // A hidden tab gets no frames, so a long gap counts as a short one.
+    seconds = min(now - last_frame, 250.0) / 1000.0
+    last_frame = now
+    @since_tick += seconds * F64(ticks_per_second) * if @is_hurrying { hurry } else { 1.0 }
+    while @since_tick >= 1.0 {
+      @current.advance()
+      @since_tick -= 1.0
+    }
+  }
+
+  @phase = :over
+}
+
+pub fn play_or_pause() {
+  @phase = match @phase {
+    :getting_ready | :paused => :playing
+    :playing => :paused
+    :over => :over
+  }
+}
+
+pub fn toggle_hurry() { @is_hurrying = not @is_hurrying }

@@ -1,0 +1,2 @@
+.board { position: relative; border-radius: 0.6rem; overflow: hidden }
+canvas { display: block; width: 100%; aspect-ratio: 3 / 2; touch-action: none; user-select: none }

@@ -1,0 +1,46 @@
+// The title, the time and the weather, and the buttons that run the clock.
+import icons { Icon }
+import ../game
+import ../rules/calendar
+
+pub view TopBar() {
+  <header>
+    <h1>"The Dunes Want In"</h1>
+    if game.phase != :over {
+      <p class="now">
+        <strong>{calendar.label(game.current.tick)}</strong>
+        <span>{game.current.weather().label()}</span>
+      </p>
+    }
+    <div class="controls">
+      if game.phase is :playing | :paused { <ClockButtons/> }
+    </div>
+  </header>
+}
+
+view ClockButtons() {
+  live is_paused = game.phase == :paused
+  live label = if @is_paused { "Resume" } else { "Pause" }
+
+  <button
+    class="icon"
+    class.primary={@is_paused}
+    aria-label={@label}
+    data-tip={@label}
+    data-tip-keys="P"
+    autofocus
+    on.click={game.play_or_pause()}
+  >
+    <Icon name={if @is_paused { icons.play } else { icons.pause }}/>
+  </button>
+  <button
+    class="icon ghost"
+    aria-label="Hurry"
+    data-tip="Run three times as fast"
+    data-tip-keys="H"
+    aria-pressed={game.is_hurrying}
+    on.click={game.toggle_hurry()}
+  >
+    <Icon name={icons.fast_forward}/>
+  </button>
+}

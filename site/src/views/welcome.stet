@@ -1,0 +1,49 @@
+// What a new player needs to know.
+import icons { Icon }
+import ../game
+
+pub view Welcome() {
+  <section class="panel">
+    <h2>"Seven days to keep the inn open"</h2>
+    <p>"Guests are coming for a door, a bed and water. So is the sand."</p>
+    <button class="primary" on.click={game.play_or_pause()}>"Open the inn"</button>
+    <Advice/>
+  </section>
+}
+
+pub view Advice() {
+  <ul>
+    <li>
+      <Icon name={icons.fence}/>
+      <p>
+        <b>"Drag a fence"</b>
+        " to move it, and "
+        <b>"click it"</b>
+        " to turn it. Try one now: the clock is stopped."
+      </p>
+    </li>
+    <li class="shelter">
+      <Icon name={icons.mountain}/>
+      <p>
+        "Sand drops in the "
+        <b>"blue shelter"</b>
+        " behind a fence. That pile will travel when the wind turns."
+      </p>
+    </li>
+    <li class="lanes">
+      <Icon name={icons.chevrons_right}/>
+      <p>
+        "The "
+        <b>"arrows"</b>
+        " round its ends are fast wind. Aim them at a door, the well or the road."
+      </p>
+    </li>
+    <li>
+      <Icon name={icons.brush_cleaning}/>
+      <p>
+        <b>"Press on sand"</b>
+        " to sweep a little. Guests wade through pale sand, but not the deep orange."
+      </p>
+    </li>
+  </ul>
+}
