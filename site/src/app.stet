@@ -1,14 +1,16 @@
 // A game about keeping a desert inn clear of sand. The rules are in rules/, the canvas is painted
 // by draw/, and the rest of the page is in views/.
+import widgets/toasts { ToastList }
 import widgets/tooltips { Tooltips }
 import ./game
+import ./keys
 import ./views/board { Board }
 import ./views/forecast { Forecast }
 import ./views/top_bar { TopBar }
 import ./views/welcome { Welcome }
 
 view Page() {
-  <main class="game dark">
+  <main class="game dark" on.keydown={keys.press(event)}>
     <TopBar/>
     <div class="land">
       <Board/>
@@ -18,5 +20,6 @@ view Page() {
       if game.phase == :getting_ready { <Welcome/> }
     </div>
     <Tooltips/>
+    <ToastList/>
   </main>
 }

@@ -1,6 +1,7 @@
 // The season that's being played, and the clock that drives it.
 import router
 import ./rules/calendar { ticks_per_second }
+import ./rules/fences { Fence, FenceId }
 import ./rules/season { Season }
 
 pub type Phase = getting_ready | playing | paused | over
@@ -60,3 +61,8 @@ pub fn play_or_pause() {
 }
 
 pub fn toggle_hurry() { @is_hurrying = not @is_hurrying }
+
+// This does nothing if there's no room for the fence there.
+pub fn move_fence(id: FenceId, to: Fence) {
+  if @phase != :over and to != @current.fences.all[id] { @current.move_fence(id, to) }
+}

@@ -1,5 +1,5 @@
 // Shared steps for the page's tests.
-import test_tabs { BrowserTab, css, open_blank_tab }
+import test_tabs { BrowserTab, TestColor, css, open_blank_tab, wait }
 
 // Painting is slow without a GPU, so these tests get by on few frames.
 pub fn open_season(number: Int) -> BrowserTab {
@@ -11,3 +11,20 @@ pub fn open_season(number: Int) -> BrowserTab {
 }
 
 pub fn clock(tab: BrowserTab) -> Text { tab.texts(css(".now strong")).join("") }
+
+// Gives the middle of a cell in the canvas's pixels.
+pub fn pixel_of(tab: BrowserTab, column: Int, row: Int) -> (F64, F64) {
+  cell = tab.bounding_box(css("canvas")).width / 60.0
+  ((F64(column) + 0.5) * cell, (F64(row) + 0.5) * cell)
+}
+
+pub fn point_at_cell(tab: BrowserTab, column: Int, row: Int) {
+  (x, y) = pixel_of(tab, column, row)
+  tab.point_at(css("canvas"), x, y)
+}
+
+pub fn color_of_cell(tab: BrowserTab, column: Int, row: Int) -> TestColor {
+  wait(500ms)
+  (x, y) = pixel_of(tab, column, row)
+  tab.color_at(css("canvas"), x, y)
+}

@@ -7,36 +7,35 @@ import ../rules/guest { Guest, pace, patience }
 import ./inn
 import ./pen { Pen, disc, line, oval, polygon, shadow }
 
-pub type FenceLook = standing | chosen | refused
-
 const slat_count = 21
+const dark_wood = "#4b3226"
 
-pub fn draw_fence(pen: Pen, fence: Fence, number: Int, depths: [F64], look: FenceLook) {
+pub fn mark_fence(pen: Pen, color: Str, fence: Fence) {
   (from, to) = fence.ends()
-  match look {
-    :standing => {}
-    :chosen => line(pen, "rgb(255 255 255 / 0.6)", 1.5, [from, to])
-    :refused => line(pen, "rgb(214 40 40 / 0.55)", 1.5, [from, to])
-  }
+  line(pen, color, 1.5, [from, to])
+}
+
+pub fn draw_fence(pen: Pen, fence: Fence, number: Int, depths: [F64]) {
+  (from, to) = fence.ends()
+  feet = List.filled_by(slat_count, slat => from.mix(to, F64(slat) / F64(slat_count - 1)))
 
   // The slats of a fence that runs north and south lean a little, or they'd hide each other.
-  feet = List.filled_by(slat_count, slat => from.mix(to, F64(slat) / F64(slat_count - 1)))
   upright = point(if fence.along.dx == 0 { -0.55 } else { 0.0 }, -1.35)
   slats = feet.map(foot => upright * showing(depths[cell_near(foot)]))
   for index, foot in feet {
-    line(pen, shadow, 0.2, [foot, foot - point(1.9, 0.25) * slats[index].y * 0.45])
+    line(pen, shadow, 0.2, [foot, foot - point(0.85, 0.11) * slats[index].y])
   }
 
   for share in [0.3, 0.75] {
-    line(pen, "#4b3226", 0.09, List.filled_by(slat_count, slat => feet[slat] + slats[slat] * share))
+    line(pen, dark_wood, 0.09, List.filled_by(slat_count, slat => feet[slat] + slats[slat] * share))
   }
 
   for index, foot in feet {
-    is_post = index % 5 == 0
-    line(pen, if is_post { "#4b3226" } else { "#8a5f3c" }, if is_post { 0.26 } else { 0.17 }, [
-      foot,
-      foot + slats[index] * if is_post { 1.15 } else { 1.0 },
-    ])
+    if index % 5 == 0 {
+      line(pen, dark_wood, 0.26, [foot, foot + slats[index] * 1.15])
+    } else {
+      line(pen, "#8a5f3c", 0.17, [foot, foot + slats[index]])
+    }
   }
 
   draw_tag(pen, center_of(fence.middle), "{number}")

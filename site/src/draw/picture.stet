@@ -76,11 +76,16 @@ fn Picture.draw_standing_things(self, scene: Scene) {
   inn.draw(@pen, scene.beds_taken)
   inn.draw_drifts(@pen, @dunes, @relief.depths)
   inn.draw_in_wind(@pen, scene.air.toward.unit(), @age)
-  for id, fence in scene.fences {
-    figures.draw_fence(@pen, fence, id + 1, @relief.depths, :standing)
-  }
-
+  @draw_fences(scene)
   @draw_guests(scene, guest => grid.row_of(guest.at) >= grounds.west_lodge.top)
+}
+
+fn Picture.draw_fences(self, scene: Scene) {
+  if scene.refused is some(fence) { figures.mark_fence(@pen, "rgb(214 40 40 / 0.55)", fence) }
+  for id, fence in scene.fences {
+    if scene.highlighted == id { figures.mark_fence(@pen, "rgb(255 255 255 / 0.6)", fence) }
+    figures.draw_fence(@pen, fence, id + 1, @relief.depths)
+  }
 }
 
 fn Picture.draw_guests(self, scene: Scene, is_wanted: fn(Guest) -> Bool) {

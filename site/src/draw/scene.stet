@@ -19,6 +19,9 @@ pub data Scene {
   since_tick: F64 = 0.0,
   // The wind whose shelters and lanes are marked, if any is.
   wind_map: Airflow? = none,
+  highlighted: FenceId? = none,
+  // Where the player is holding a fence that has no room there.
+  refused: Fence? = none,
 }
 
 pub fn Scene.of(season: Season, since_tick: F64) -> Scene {

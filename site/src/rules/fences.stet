@@ -74,6 +74,22 @@ pub fn Fences.move(edit self, id: FenceId, to: Fence) -> Bool {
   true
 }
 
+// The next angle at which there's room for a fence, if there's another.
+pub fn Fences.turned(self, id: FenceId) -> Fence? {
+  once = @all[id].turned()
+  [once, once.turned(), once.turned().turned()].first_where(turned => @has_room(id, turned))
+}
+
+// The next place in that direction where there's room for a fence, so it hops over what's in the
+// way.
+pub fn Fences.nudged(self, id: FenceId, direction: Direction) -> Fence? {
+  var fence = copy @all[id]
+  loop {
+    fence.middle = try grid.neighbor(fence.middle, direction)
+    if @has_room(id, fence) { return fence }
+  }
+}
+
 // The fence that passes nearest to a point, if any is within `reach`.
 pub fn Fences.near(self, at: Point, reach: F64) -> FenceId? {
   var nearest: FenceId? = none

@@ -39,3 +39,14 @@ test "a press finds the nearer of two fences, and none from far off" {
   expect fences.near(point(12.0, 6.8), 1.5) == some(1)
   expect fences.near(point(17.0, 5.5), 1.5) is none
 }
+
+test "a fence skips the angles and the places where it has no room" {
+  var fences = Fences()
+  expect fences.move(0, Fence { middle: at(30, 12), along: :east })
+  expect fences.turned(0) is none
+  expect fences.nudged(0, :south)?.middle == at(30, 21)
+
+  expect fences.move(0, Fence { middle: at(30, 3), along: :south_east })
+  expect fences.turned(0)?.along == :south_west
+  expect fences.nudged(0, :north) is none
+}

@@ -1,19 +1,39 @@
-// The canvas.
+// The canvas, which shows the map and hears the pointer.
 import browser
 import ../draw/picture { Picture }
 import ../draw/scene { Scene }
 import ../game
+import ../hands
+import ../rules/fences { Fence }
+import ../rules/grid { column_of, row_of }
 
 pub view Board() {
+  live fences = game.current.fences.all
+
   <div class="board">
     <canvas
       width="1440"
       height="960"
       role="img"
       aria-label="The inn and the desert round it"
+      aria-describedby="fence-places"
+      class.can-grab={hands.hovered is not none}
+      class.is-grabbing={hands.gesture is :carrying(_)}
+      on.pointerdown={hands.press(event)}
+      on.pointermove={hands.move(event)}
+      on.pointerup={hands.release(event)}
+      on.pointercancel={hands.interrupt(event)}
+      on.pointerleave={hands.leave()}
       on.mount={await animate(element)}
     ></canvas>
+    <ul id="fence-places" class="sr-only" aria-live="polite">
+      for id, fence in @fences key id { <li>"Fence {id + 1}: {describe(fence)}"</li> }
+    </ul>
   </div>
+}
+
+fn describe(fence: Fence) -> Text {
+  "column {column_of(fence.middle)}, row {row_of(fence.middle)}, running {fence.along.label}"
 }
 
 fn animate(canvas: HTMLCanvasElement) {
@@ -26,4 +46,12 @@ fn animate(canvas: HTMLCanvasElement) {
   }
 }
 
-fn scene_now() -> Scene { Scene.of(game.current, game.since_tick) }
+fn scene_now() -> Scene {
+  var scene = Scene.of(game.current, game.since_tick)
+  scene.highlighted = hands.chosen else hands.hovered
+  if hands.gesture is :carrying(carry) and carry.wanted != scene.fences[carry.id] {
+    scene.refused = carry.wanted
+  }
+
+  scene
+}

@@ -1,0 +1,46 @@
+// The keyboard's commands.
+import widgets/shortcuts { Command, Listener }
+import ./game
+import ./hands
+import ./rules/fences { FenceId, fence_count }
+import ./rules/grid { Direction }
+
+pub type Action = choose(FenceId) | nudge(Direction) | turn | let_go | pause | hurry
+
+pub live all: List<Command<Action>> = List.filled_by(fence_count, id => {
+  Command { id: Action.choose(id), label: "Choose fence {id + 1}", keys: "{id + 1}" }
+})
+  + [
+    Command { id: :nudge(:north), label: "Move it north", keys: "up" },
+    Command { id: :nudge(:south), label: "Move it south", keys: "down" },
+    Command { id: :nudge(:west), label: "Move it west", keys: "left" },
+    Command { id: :nudge(:east), label: "Move it east", keys: "right" },
+    Command { id: :turn, label: "Turn it", keys: "r" },
+    Command { id: :let_go, label: "Let it go", keys: "escape" },
+    Command { id: :pause, label: "Pause or resume", keys: "p" },
+    Command { id: :hurry, label: "Hurry", keys: "h" },
+  ]
+
+var listener = Listener()
+
+// Keys that have nothing to do are left to the browser, which scrolls with the arrows.
+fn applies(action: Action) -> Bool {
+  match action {
+    _ if game.phase == :over => false
+    :nudge(_) | :turn | :let_go => hands.chosen is not none
+    else => true
+  }
+}
+
+pub fn press(event: KeyEvent) {
+  action = @listener.press(event, @all.filter(command => applies(command.id))) else return
+  match action {
+    :nudge(direction) => hands.nudge_fence(direction)
+    _ if event.repeat => {}
+    :choose(id) => hands.choose(id)
+    :turn => hands.turn_fence()
+    :let_go => hands.cancel()
+    :pause => game.play_or_pause()
+    :hurry => game.toggle_hurry()
+  }
+}
