@@ -5,6 +5,7 @@ import widgets/tooltips { Tooltips }
 import ./game
 import ./keys
 import ./views/board { Board }
+import ./views/chores { Chores }
 import ./views/forecast { Forecast }
 import ./views/top_bar { TopBar }
 import ./views/welcome { Welcome }
@@ -17,7 +18,7 @@ view Page() {
       <Forecast/>
     </div>
     <div class="side-column">
-      if game.phase == :getting_ready { <Welcome/> }
+      if game.phase == :getting_ready { <Welcome/> } else { <Chores/> }
     </div>
     <Tooltips/>
     <ToastList/>

@@ -2,6 +2,8 @@
 import router
 import ./rules/calendar { ticks_per_second }
 import ./rules/fences { Fence, FenceId }
+import ./rules/grid { Cell, Direction }
+import ./rules/places { Place }
 import ./rules/season { Season }
 
 pub type Phase = getting_ready | playing | paused | over
@@ -65,4 +67,16 @@ pub fn toggle_hurry() { @is_hurrying = not @is_hurrying }
 // This does nothing if there's no room for the fence there.
 pub fn move_fence(id: FenceId, to: Fence) {
   if @phase != :over and to != @current.fences.all[id] { @current.move_fence(id, to) }
+}
+
+// Returns where the slab landed, or none if nothing was swept.
+pub fn sweep(at: Cell, toward: Direction) -> ignorable Cell? {
+  if @phase == :over { none } else { @current.sweep(at, toward) }
+}
+
+pub const slabs_per_chore = 5
+
+// Sweeps downwind, so that the wind will carry on with the job.
+pub fn sweep_place(place: Place) {
+  for _ in 0..slabs_per_chore { sweep(place.spot(@current.sand), @current.air.toward) }
 }

@@ -2,7 +2,7 @@
 import widgets/toasts
 import ./game
 import ./rules/fences { Fence, FenceId }
-import ./rules/grid { Point, cell_near, center_of, columns, point }
+import ./rules/grid { Cell, Direction, Point, cell_near, center_of, columns, point }
 
 // `wanted` is where the pointer has the fence, which is where it stands unless there's no room.
 pub data Carry {
@@ -13,7 +13,10 @@ pub data Carry {
   is_drag: Bool = false,
 }
 
-pub type Gesture = idle | carrying(Carry)
+// The broom goes the way that it was last pushed, from `pushed_from`, and downwind until then.
+pub data Stroke { at: Point, pushed_from: Point, toward: Direction, landed: Cell? = none }
+
+pub type Gesture = idle | carrying(Carry) | sweeping(Stroke)
 
 pub var gesture = Gesture.idle
 pub var hovered: FenceId? = none
@@ -40,6 +43,10 @@ pub fn press(event: PointerEvent) {
   if @chosen is some(id) {
     fence = game.current.fences.all[id]
     @gesture = :carrying(Carry { id, before: fence, pressed_at: on_map(event), wanted: fence })
+  } else {
+    at = on_map(event)
+    @gesture = :sweeping(Stroke { at, pushed_from: at, toward: game.current.air.toward })
+    sweep_once()
   }
 }
 
@@ -48,7 +55,30 @@ pub fn move(event: PointerEvent) {
     :idle => @hovered = if event.touch { none } else { fence_under(event) }
     _ if event.id != @pointer_id => {}
     :carrying(carry) => drag(carry, on_map(event) - carry.pressed_at, cells_per_pixel(event))
+    :sweeping(stroke) => @gesture = :sweeping(stroke.moved_to(on_map(event)))
   }
+}
+
+fn Stroke.moved_to(self, at: Point) -> Stroke {
+  push = at - @pushed_from
+  if push.length() < 1.0 { return Stroke { ..self, at } }
+  toward = Direction.all.max_by(direction => direction.unit().dot(push)) else @toward
+  Stroke { ..self, at, pushed_from: at, toward }
+}
+
+task keep_sweeping {
+  run while @gesture is :sweeping(_)
+
+  loop {
+    await sleep(80ms)
+    sweep_once()
+  }
+}
+
+fn sweep_once() {
+  :sweeping(stroke) = @gesture else return
+  landed = game.sweep(cell_near(stroke.at), stroke.toward)
+  @gesture = :sweeping(Stroke { ..stroke, landed })
 }
 
 fn drag(carry: Carry, moved: Point, scale: F64) {
@@ -105,7 +135,7 @@ pub fn turn_fence() {
   }
 }
 
-pub fn nudge_fence(direction: grid.Direction) {
+pub fn nudge_fence(direction: Direction) {
   id = @chosen else return
   if @gesture == :idle and game.current.fences.nudged(id, direction) is some(nudged) {
     game.move_fence(id, nudged)

@@ -1,4 +1,5 @@
 // Shared steps for the page's tests.
+import ./rules/season { Season }
 import test_tabs { BrowserTab, TestColor, css, open_blank_tab, wait }
 
 // Painting is slow without a GPU, so these tests get by on few frames.
@@ -27,4 +28,18 @@ pub fn color_of_cell(tab: BrowserTab, column: Int, row: Int) -> TestColor {
   wait(500ms)
   (x, y) = pixel_of(tab, column, row)
   tab.color_at(css("canvas"), x, y)
+}
+
+// Opens the inn, and pauses after a whole number of seconds.
+pub fn play_until(tab: BrowserTab, seconds: Int) {
+  tab.click("Open the inn")
+  wait(1s * seconds + 100ms)
+  tab.click("Pause")
+}
+
+// The same season by the rules alone, for a page to be compared with.
+pub fn season_after(number: Int, seconds: Int) -> Season {
+  var season = Season(number)
+  for _ in 0..seconds * 10 { season.advance() }
+  season
 }

@@ -3,6 +3,7 @@ import browser
 import ../rules/grid { columns, rows }
 import ../rules/grounds
 import ../rules/guest { Guest }
+import ./broom
 import ./daylight
 import ./figures
 import ./ground
@@ -48,6 +49,7 @@ pub fn Picture.draw(edit self, scene: Scene, seconds: F64) {
   @draw_standing_things(scene)
   @dust.draw(@pen, scene.air, scene.strength)
   daylight.draw(@pen, scene.hour, scene.beds_taken)
+  if scene.broom is some(at) { broom.draw(@pen, at, scene.thrown_to, @age) }
   for guest in scene.walkers {
     figures.draw_plea(@pen, guest, figures.position(guest, scene.since_tick))
   }

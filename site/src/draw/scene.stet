@@ -2,6 +2,7 @@
 import ../rules/airflow { Airflow }
 import ../rules/calendar
 import ../rules/fences { Fence, FenceId }
+import ../rules/grid { Point }
 import ../rules/grounds { Door }
 import ../rules/guest { Guest }
 import ../rules/season { Season }
@@ -22,6 +23,9 @@ pub data Scene {
   highlighted: FenceId? = none,
   // Where the player is holding a fence that has no room there.
   refused: Fence? = none,
+  broom: Point? = none,
+  // Where the sand that's being swept comes down.
+  thrown_to: Point? = none,
 }
 
 pub fn Scene.of(season: Season, since_tick: F64) -> Scene {

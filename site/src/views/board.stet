@@ -5,7 +5,7 @@ import ../draw/scene { Scene }
 import ../game
 import ../hands
 import ../rules/fences { Fence }
-import ../rules/grid { column_of, row_of }
+import ../rules/grid { center_of, column_of, row_of }
 
 pub view Board() {
   live fences = game.current.fences.all
@@ -51,6 +51,11 @@ fn scene_now() -> Scene {
   scene.highlighted = hands.chosen else hands.hovered
   if hands.gesture is :carrying(carry) and carry.wanted != scene.fences[carry.id] {
     scene.refused = carry.wanted
+  }
+
+  if hands.gesture is :sweeping(stroke) {
+    scene.broom = stroke.at
+    scene.thrown_to = stroke.landed.map(cell => center_of(cell))
   }
 
   scene

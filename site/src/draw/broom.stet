@@ -1,0 +1,35 @@
+// The broom under the pointer, and the sand that flies from it.
+import math { pi }
+import ../rules/grid { Point, point }
+import ./pen { Pen, disc, line, polygon }
+
+const grain_count = 18
+
+// The broom only swings while it has something to throw.
+pub fn draw(pen: Pen, at: Point, thrown_to: Point?, seconds: F64) {
+  if thrown_to is some(to) { draw_grains(pen, at, to, seconds) }
+
+  head = at + point(if thrown_to is none { 0.0 } else { (seconds * 20.0).sin() * 0.5 }, 0.3)
+  neck = at + point(0.35, -0.9)
+  line(pen, "#5e3f2c", 0.2, [neck, at + point(1.4, -3.4)])
+  polygon(pen, "#f6e09a", [
+    neck - point(0.25, 0.1),
+    neck + point(0.25, 0.1),
+    head + point(0.65, 0.1),
+    head - point(0.75, 0.1),
+  ])
+  for straw in -2..=2 {
+    line(pen, "#a5772f", 0.06, [neck, head + point(0.3, 0.04) * F64(straw)])
+  }
+
+  line(pen, "#c23b32", 0.2, [neck - point(0.22, 0.08), neck + point(0.22, 0.08)])
+}
+
+fn draw_grains(pen: Pen, from: Point, to: Point, seconds: F64) {
+  for grain in 0..grain_count {
+    flown = (seconds * 2.5 + F64(grain) / F64(grain_count)).floor_mod(1.0)
+    scatter = point((F64(grain) * 2.4).cos(), (F64(grain) * 2.4).sin()) * 0.8
+    at = from.mix(to + scatter, flown) - point(0.0, (flown * pi).sin() * 1.2)
+    disc(pen, if grain % 2 == 0 { "#b8683f" } else { "#fcd9a0" }, at.x, at.y, 0.13)
+  }
+}

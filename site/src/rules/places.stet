@@ -1,0 +1,37 @@
+// The five places that have to be kept clear, and how deep the sand is at each.
+import ./grid { Cell, column_of, columns }
+import ./grounds { Door }
+import ./sand { Sand }
+
+pub type Place = door(Door) | well | road
+
+pub const all: List<Place> = [:door(:blue), :door(:red), :door(:green), :well, :road]
+
+pub fn Place.label(self) -> Str {
+  match self {
+    :door(door) => door.label
+    :well => "Well"
+    :road => "Road"
+  }
+}
+
+// The cell whose depth says how the place is doing.
+pub fn Place.spot(self, sand: Sand) -> Cell {
+  match self {
+    :door(door) => door.step
+    :well => grounds.well_step
+    :road => worst_of_road(sand)
+  }
+}
+
+pub fn Place.depth(self, sand: Sand) -> Int { sand.depths[@spot(sand)] }
+
+const road_slices = List.filled_by(columns, column => {
+  grounds.road_cells.filter(cell => column_of(cell) == column)
+})
+
+// A walker keeps to the road's clearer side, so its worst place is where even that side is deepest.
+fn worst_of_road(sand: Sand) -> Cell {
+  clearest = road_slices.filter_map(slice => slice.min_by(cell => sand.depths[cell]))
+  clearest.max_by(cell => sand.depths[cell]) else panic("the road has cells")
+}

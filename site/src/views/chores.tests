@@ -1,0 +1,61 @@
+import test_tabs { BrowserTab, css, wait }
+import ../playing { color_of_cell, play_until, season_after, open_season, point_at_cell }
+
+with test_tabs
+
+fn broom(tab: BrowserTab) -> Text { tab.texts(css(".broom output")).join("") }
+
+// Opens the inn and stops the clock at once, so that only the broom moves sand.
+fn open_paused() -> BrowserTab {
+  tab = open_season(1)
+  tab.click("Open the inn")
+  tab.click("Pause")
+  tab
+}
+
+test "holding the broom on a dune throws sand the way it's pushed, until the innkeeper tires" {
+  tab = open_paused()
+  bare = color_of_cell(tab, 52, 33)
+  point_at_cell(tab, 52, 39)
+  tab.pointer_down()
+  point_at_cell(tab, 52, 37)
+  wait(4s)
+  tab.pointer_up()
+  expect broom(tab) == "0 slabs"
+  expect tab.attribute("Sweep: Well", "aria-disabled") == "true"
+
+  wait(2s)
+  heaped = color_of_cell(tab, 52, 33)
+  expect bare.r - bare.b < 70 and heaped.r - heaped.b > 90
+}
+
+test "a click sweeps one slab, bare ground costs nothing, and letting go stops the broom" {
+  tab = open_paused()
+  point_at_cell(tab, 5, 37)
+  tab.pointer_down()
+  wait(1s)
+  tab.pointer_up()
+  expect broom(tab) == "30 slabs"
+
+  point_at_cell(tab, 9, 7)
+  tab.pointer_down()
+  tab.pointer_up()
+  wait(1s)
+  expect broom(tab) == "29 slabs"
+}
+
+test "each place shows its own depth and beds, and its button sweeps five slabs from it" {
+  tab = open_season(1)
+  play_until(tab, 20)
+  depths = season_after(1, 20).sand.depths
+  expect [depths[19 * 60 + 19], depths[20 * 60 + 30], depths[19 * 60 + 41]] == [0, 3, 0]
+  expect tab.texts(css(".cover small")) == ["0 deep", "3 deep", "0 deep", "0 deep", "4 deep"]
+  expect tab.texts(css(".cover span")) == ["Clear", "Sandy", "Clear", "Clear", "Buried"]
+  expect tab.texts(css(".name small"))
+    == ["1 of 2 beds free", "2 of 2 beds free", "1 of 2 beds free"]
+
+  tab.click("Sweep: Red door")
+  expect broom(tab) == "25 slabs"
+  for _ in 0..3 { tab.click("Sweep: Red door") }
+  expect tab.texts(css(".cover span"))[1] == "Clear"
+}
