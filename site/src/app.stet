@@ -5,6 +5,7 @@ import widgets/tooltips { Tooltips }
 import ./game
 import ./keys
 import ./views/board { Board }
+import ./views/book { Book }
 import ./views/chores { Chores }
 import ./views/forecast { Forecast }
 import ./views/top_bar { TopBar }
@@ -18,7 +19,12 @@ view Page() {
       <Forecast/>
     </div>
     <div class="side-column">
-      if game.phase == :getting_ready { <Welcome/> } else { <Chores/> }
+      if game.phase == :getting_ready {
+        <Welcome/>
+      } else {
+        <Chores/>
+        <Book/>
+      }
     </div>
     <Tooltips/>
     <ToastList/>

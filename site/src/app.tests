@@ -1,5 +1,5 @@
 import test_tabs { css, open_tab, wait }
-import ./playing { clock, open_season }
+import ./playing { clock, color_of_cell, open_season }
 
 with test_tabs
 
@@ -38,4 +38,25 @@ test "an address with no good season number gets one" {
     expect 1 <= number <= 9999
     tab.close()
   }
+}
+
+test "the map can show tomorrow's wind, until that wind comes" {
+  tab = open_season(1)
+  tab.click("Tomorrow's wind")
+  expect tab.texts(css(".notices p")) == ["The arrows and shelters are tomorrow's."]
+
+  // The fourth fence is edge on to today's wind, and will shelter this cell from the south-west.
+  ahead = color_of_cell(tab, 44, 33)
+  tab.press("t")
+  now = color_of_cell(tab, 44, 33)
+  expect ahead.r - ahead.b < 20 and now.r - now.b > 35
+
+  tab.press("t")
+  tab.click("Open the inn")
+  tab.click("Hurry")
+  wait(12s)
+  expect tab.texts(css(".notices p")).last() == "At dawn: Stiff wind from the south-west"
+  expect tab.attribute("Tomorrow's wind", "aria-pressed") == "true"
+  wait(4500ms)
+  expect tab.attribute("Tomorrow's wind", "aria-pressed") == "false"
 }

@@ -1,8 +1,10 @@
 // The season that's being played, and the clock that drives it.
 import router
+import ./rules/airflow { Airflow }
 import ./rules/calendar { ticks_per_second }
 import ./rules/fences { Fence, FenceId }
 import ./rules/grid { Cell, Direction }
+import ./rules/guest_book
 import ./rules/places { Place }
 import ./rules/season { Season }
 
@@ -14,6 +16,7 @@ const hurry = 3.0
 pub var current = Season(asked_for_season() else any_season())
 pub var phase = Phase.getting_ready
 pub var is_hurrying = false
+pub var is_looking_ahead = false
 
 // The share of a tick that has gone by since the last one.
 pub var since_tick = 0.0
@@ -26,6 +29,15 @@ fn asked_for_season() -> Int? {
 fn any_season() -> Int { 1 + Random.below(highest_season) }
 
 live season_number = @current.number
+live departures = @current.register.departures
+live fences = @current.fences.all
+live tomorrows_wind = @current.tomorrow().toward
+
+pub live entries = guest_book.entries(@departures, @season_number)
+pub live stars = guest_book.total_stars(@departures)
+
+// What the fences would do in the next day's wind, if they stayed where they are.
+pub live tomorrows_air = Airflow(@tomorrows_wind, @fences)
 
 // The address names the season, so that a friend can be sent the same weather.
 task keep_address {
@@ -46,12 +58,20 @@ task keep_time {
     last_frame = now
     @since_tick += seconds * F64(ticks_per_second) * if @is_hurrying { hurry } else { 1.0 }
     while @since_tick >= 1.0 {
-      @current.advance()
+      advance()
       @since_tick -= 1.0
     }
   }
 
   @phase = :over
+}
+
+fn advance() {
+  day = @current.day()
+  @current.advance()
+
+  // The wind that the player was planning for has come, so the map should go on showing it.
+  if @current.day() != day { @is_looking_ahead = false }
 }
 
 pub fn play_or_pause() {
@@ -63,6 +83,10 @@ pub fn play_or_pause() {
 }
 
 pub fn toggle_hurry() { @is_hurrying = not @is_hurrying }
+
+pub live has_tomorrow = @current.day() < calendar.day_count - 1
+
+pub fn toggle_looking_ahead() { @is_looking_ahead = @has_tomorrow and not @is_looking_ahead }
 
 // This does nothing if there's no room for the fence there.
 pub fn move_fence(id: FenceId, to: Fence) {

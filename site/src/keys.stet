@@ -5,7 +5,7 @@ import ./hands
 import ./rules/fences { FenceId, fence_count }
 import ./rules/grid { Direction }
 
-pub type Action = choose(FenceId) | nudge(Direction) | turn | let_go | pause | hurry
+pub type Action = choose(FenceId) | nudge(Direction) | turn | let_go | pause | hurry | look_ahead
 
 pub live all: List<Command<Action>> = List.filled_by(fence_count, id => {
   Command { id: Action.choose(id), label: "Choose fence {id + 1}", keys: "{id + 1}" }
@@ -19,6 +19,7 @@ pub live all: List<Command<Action>> = List.filled_by(fence_count, id => {
     Command { id: :let_go, label: "Let it go", keys: "escape" },
     Command { id: :pause, label: "Pause or resume", keys: "p" },
     Command { id: :hurry, label: "Hurry", keys: "h" },
+    Command { id: :look_ahead, label: "Show tomorrow's wind", keys: "t" },
   ]
 
 var listener = Listener()
@@ -42,5 +43,6 @@ pub fn press(event: KeyEvent) {
     :let_go => hands.cancel()
     :pause => game.play_or_pause()
     :hurry => game.toggle_hurry()
+    :look_ahead => game.toggle_looking_ahead()
   }
 }

@@ -1,6 +1,6 @@
 // Shared steps for the page's tests.
-import ./rules/season { Season }
 import test_tabs { BrowserTab, TestColor, css, open_blank_tab, wait }
+import ./rules/season { Season }
 
 // Painting is slow without a GPU, so these tests get by on few frames.
 pub fn open_season(number: Int) -> BrowserTab {

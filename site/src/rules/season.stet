@@ -38,6 +38,7 @@ pub fn Season.new(number: Int) -> Season {
 // The last day's weather goes on through the last morning.
 pub fn Season.day(self) -> Int { min(day_of(@tick), day_count - 1) }
 pub fn Season.weather(self) -> read Weather { @forecast[@day()] }
+pub fn Season.tomorrow(self) -> read Weather { @forecast[min(@day() + 1, day_count - 1)] }
 
 pub fn Season.is_over(self) -> Bool {
   day_of(@tick) >= day_count and @register.has_seen_everyone_off()

@@ -1,5 +1,6 @@
 // The canvas, which shows the map and hears the pointer.
 import browser
+import ../rules/news { news_of }
 import ../draw/picture { Picture }
 import ../draw/scene { Scene }
 import ../game
@@ -26,9 +27,20 @@ pub view Board() {
       on.pointerleave={hands.leave()}
       on.mount={await animate(element)}
     ></canvas>
+    <Notices/>
     <ul id="fence-places" class="sr-only" aria-live="polite">
       for id, fence in @fences key id { <li>"Fence {id + 1}: {describe(fence)}"</li> }
     </ul>
+  </div>
+}
+
+view Notices() {
+  live news = news_of(game.current)
+
+  <div class="notices" role="status">
+    if game.phase == :paused { <p>"Paused. You can still move fences."</p> }
+    if game.is_looking_ahead { <p>"The arrows and shelters are tomorrow's."</p> }
+    if @news is some(news) { <p class.urgent={news.is_urgent}>{news.text}</p> }
   </div>
 }
 
@@ -48,6 +60,7 @@ fn animate(canvas: HTMLCanvasElement) {
 
 fn scene_now() -> Scene {
   var scene = Scene.of(game.current, game.since_tick)
+  if game.is_looking_ahead { scene.wind_map = game.tomorrows_air }
   scene.highlighted = hands.chosen else hands.hovered
   if hands.gesture is :carrying(carry) and carry.wanted != scene.fences[carry.id] {
     scene.refused = carry.wanted

@@ -13,9 +13,25 @@ pub view TopBar() {
       </p>
     }
     <div class="controls">
+      if game.phase != :over { <LookAhead/> }
       if game.phase is :playing | :paused { <ClockButtons/> }
     </div>
   </header>
+}
+
+view LookAhead() {
+  <button
+    class="ghost"
+    aria-label="Tomorrow's wind"
+    data-tip="See what the fences would do after dawn"
+    data-tip-keys="T"
+    aria-pressed={game.is_looking_ahead}
+    disabled={not game.has_tomorrow}
+    on.click={game.toggle_looking_ahead()}
+  >
+    <Icon name={icons.sunrise}/>
+    <span class="wide-only">"Tomorrow's wind"</span>
+  </button>
 }
 
 view ClockButtons() {

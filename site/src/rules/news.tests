@@ -1,0 +1,23 @@
+import ./fences { Fence }
+import ./helpers { at }
+
+test "tomorrow's wind is announced from ten at night until dawn" {
+  var season = Season(1)
+  while season.tick < calendar.tick_at(0, 22) - 1 { season.advance() }
+  expect news_of(season) is none
+  season.advance()
+  expect news_of(season)
+    == News { text: "At dawn: Stiff wind from the south-west", is_urgent: false }
+}
+
+test "a guest who is shut out says so by name" {
+  var season = Season(1)
+  while season.register.guests.is_empty() { season.advance() }
+
+  // Two slanting fences close off the end of the road that the first guest is on.
+  expect season.move_fence(1, Fence { middle: at(3, 28), along: :south_east })
+  expect season.move_fence(2, Fence { middle: at(3, 35), along: :south_west })
+  for _ in 0..10 { season.advance() }
+  expect news_of(season)
+    == News { text: "Tariq, tax collector: “I can't get to a free bed!”", is_urgent: true }
+}
