@@ -15,6 +15,10 @@
 
 body { background: var(--dusk) }
 
+/* The look's own surfaces are tinted to match the dusk. */
+.dark { --secondary: #46353f; --accent: #57434e; --muted: #3a2c35; --popover: #31252e }
+button[aria-pressed="true"] { background: var(--sand); color: var(--ink) }
+
 /* On a wide screen, the map is as large as will fit without scrolling. */
 .game {
   --side: 21rem;
@@ -31,6 +35,7 @@ body { background: var(--dusk) }
 }
 
 .game > header { grid-column: 1 / -1; display: flex; flex-wrap: wrap; align-items: center; gap: 0.25rem 1.25rem; min-height: 2.5rem }
+.game > header > * { margin-block: 0 }
 h1 { font-size: 1.75rem; font-style: italic; font-weight: 600; color: var(--sand) }
 h2 { margin: 0; font-family: var(--font-heading); font-size: 1.25rem; letter-spacing: 0 }
 .now { color: var(--faint); font-variant-numeric: tabular-nums }

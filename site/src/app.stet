@@ -7,6 +7,7 @@ import ./keys
 import ./views/board { Board }
 import ./views/book { Book }
 import ./views/chores { Chores }
+import ./views/ending { TimeLapse, Verdict }
 import ./views/forecast { Forecast }
 import ./views/top_bar { TopBar }
 import ./views/welcome { Welcome }
@@ -16,15 +17,15 @@ view Page() {
     <TopBar/>
     <div class="land">
       <Board/>
-      <Forecast/>
+      if game.phase == :over { <TimeLapse/> } else { <Forecast/> }
     </div>
     <div class="side-column">
-      if game.phase == :getting_ready {
-        <Welcome/>
-      } else {
-        <Chores/>
-        <Book/>
+      match game.phase {
+        :getting_ready => <Welcome/>
+        :playing | :paused => <Chores/>
+        :over => <Verdict/>
       }
+      if game.phase != :getting_ready { <Book key={game.phase == :over}/> }
     </div>
     <Tooltips/>
     <ToastList/>

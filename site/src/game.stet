@@ -1,5 +1,7 @@
 // The season that's being played, and the clock that drives it.
+import ./time_lapse
 import router
+import storage
 import ./rules/airflow { Airflow }
 import ./rules/calendar { ticks_per_second }
 import ./rules/fences { Fence, FenceId }
@@ -57,22 +59,45 @@ task keep_time {
     seconds = min(now - last_frame, 250.0) / 1000.0
     last_frame = now
     @since_tick += seconds * F64(ticks_per_second) * if @is_hurrying { hurry } else { 1.0 }
-    while @since_tick >= 1.0 {
+    while @since_tick >= 1.0 and not @current.is_over() {
       advance()
       @since_tick -= 1.0
     }
   }
 
-  @phase = :over
+  finish()
 }
 
 fn advance() {
   day = @current.day()
+  if @current.tick == 0 { time_lapse.record(@current) }
   @current.advance()
+  time_lapse.record(@current)
 
   // The wind that the player was planning for has come, so the map should go on showing it.
   if @current.day() != day { @is_looking_ahead = false }
 }
+
+live best = storage.slot("best-stars", 0)
+pub live best_stars = max(@best.value, @stars)
+
+fn finish() {
+  @phase = :over
+  won = @stars
+  @best.change(it => it = max(it, won))
+  if not Window.matches_media("(prefers-reduced-motion: reduce)") { time_lapse.play_or_pause() }
+}
+
+pub fn start_season(number: Int) {
+  @current = Season(number)
+  @phase = :getting_ready
+  @is_hurrying = false
+  @is_looking_ahead = false
+  @since_tick = 0.0
+  time_lapse.clear()
+}
+
+pub fn start_new_season() { start_season(any_season()) }
 
 pub fn play_or_pause() {
   @phase = match @phase {

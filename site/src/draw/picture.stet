@@ -56,7 +56,7 @@ pub fn Picture.draw(edit self, scene: Scene, seconds: F64) {
 }
 
 fn Picture.paint_dunes(edit self, scene: Scene) {
-  @relief.follow(scene.depths, 1.0 - (-@since_relief / 0.4).exp())
+  @relief.follow(scene.depths, 1.0 - (-@since_relief / scene.lag).exp())
   @relief.paint(scene.air.toward)
   @dunes.put_image_data(ImageData(@relief.pixels, relief.width, sh: relief.height), 0, 0)
   @since_relief = 0.0

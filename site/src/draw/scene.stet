@@ -26,6 +26,8 @@ pub data Scene {
   broom: Point? = none,
   // Where the sand that's being swept comes down.
   thrown_to: Point? = none,
+  // The dunes take about this many seconds to catch up with their depths.
+  lag: F64 = 0.4,
 }
 
 pub fn Scene.of(season: Season, since_tick: F64) -> Scene {
@@ -40,4 +42,10 @@ pub fn Scene.of(season: Season, since_tick: F64) -> Scene {
     since_tick,
     wind_map: season.air,
   }
+}
+
+// A replay is in steady daylight, since a night every two seconds would be a flicker.
+pub fn Scene.for_replay(take self) -> Scene {
+  walkers = @walkers.map(guest => Guest { ..guest, route: [] })
+  Scene { ..self, hour: 12.0, walkers, wind_map: none, lag: 0.07 }
 }

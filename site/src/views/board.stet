@@ -1,4 +1,5 @@
 // The canvas, which shows the map and hears the pointer.
+import ../time_lapse
 import browser
 import ../rules/news { news_of }
 import ../draw/picture { Picture }
@@ -18,7 +19,7 @@ pub view Board() {
       role="img"
       aria-label="The inn and the desert round it"
       aria-describedby="fence-places"
-      class.can-grab={hands.hovered is not none}
+      class.can-grab={hands.hovered is not none and game.phase != :over}
       class.is-grabbing={hands.gesture is :carrying(_)}
       on.pointerdown={hands.press(event)}
       on.pointermove={hands.move(event)}
@@ -59,6 +60,8 @@ fn animate(canvas: HTMLCanvasElement) {
 }
 
 fn scene_now() -> Scene {
+  if game.phase == :over { return time_lapse.frames[time_lapse.shown].scene }
+
   var scene = Scene.of(game.current, game.since_tick)
   if game.is_looking_ahead { scene.wind_map = game.tomorrows_air }
   scene.highlighted = hands.chosen else hands.hovered

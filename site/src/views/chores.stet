@@ -19,11 +19,11 @@ pub view Chores() {
     <ul>
       for index, place in places.all key index { <Chore place={place} is_tired={@strength == 0}/> }
     </ul>
-    <label class="broom">
+    <div class="broom">
       <span>"Broom"</span>
-      <progress value={@strength} max={full_strength}></progress>
+      <progress aria-label="Broom" value={@strength} max={full_strength}></progress>
       <output aria-live="off">{@strength.with_noun("slab", "slabs")}</output>
-    </label>
+    </div>
   </section>
 }
 
@@ -50,7 +50,7 @@ view Chore(place: Place, is_tired: Bool) {
       <small>"{@depth} deep"</small>
     </span>
     <button
-      class="icon ghost"
+      class="icon"
       aria-label="Sweep: {place.label()}"
       data-tip="Sweep {game.slabs_per_chore} slabs from here"
       aria-disabled={is_tired}

@@ -1,0 +1,12 @@
+hgroup p { margin: 0 0 0.15rem; color: var(--faint) }
+h2 { color: var(--sand); font-size: 1.55rem; font-style: italic; line-height: 1.15; outline: none }
+
+dl { display: grid; grid-template-columns: repeat(3, auto); justify-content: space-between; gap: 0.5rem; margin: 0 }
+dt { color: var(--faint); font-size: 0.72rem; font-weight: 400 }
+dd { margin: 0; font-size: 1.1rem; font-weight: 600 }
+
+.again { display: grid; grid-template-columns: 1fr 1fr; gap: 0.5rem }
+
+.time-lapse { display: flex; align-items: center; gap: 0.75rem; height: 3.5rem; padding: 0 0.75rem; border-radius: 0.6rem; background: var(--panel) }
+input { flex: 1; min-width: 0 }
+span { width: 8.5rem; text-align: end; font-variant-numeric: tabular-nums }

@@ -1,0 +1,58 @@
+// How the season went, and the controls for its time-lapse.
+import icons { Icon }
+import ../game
+import ../rules/calendar
+import ../rules/guest_book { most_stars, verdict }
+import ../rules/register { guest_count }
+import ../time_lapse
+
+const stars_to_be_had = guest_count * most_stars
+
+pub view Verdict() {
+  live season = game.current
+  live turned_back = @season.register.departures.count(it => it.stay.has_turned_back)
+
+  <section class="panel" aria-label="How the season went">
+    <hgroup>
+      <p>"Season {@season.number}: {game.stars} stars of {stars_to_be_had}"</p>
+      <h2 tabindex="-1" autofocus>"“{verdict(game.stars * 100 / stars_to_be_had)}”"</h2>
+    </hgroup>
+    <dl>
+      <Figure label="Guests who stayed" number={guest_count - @turned_back}/>
+      <Figure label="Turned back" number={@turned_back}/>
+      <Figure label="Your best stars" number={game.best_stars}/>
+      <Figure label="Slabs blown in" number={@season.sand.blown_in}/>
+      <Figure label="Blown out" number={@season.sand.blown_out}/>
+      <Figure label="Swept by hand" number={@season.broom.swept}/>
+    </dl>
+    <div class="again">
+      <button class="primary" on.click={game.start_new_season()}>"New season"</button>
+      <button on.click={game.start_season(@season.number)}>"Same winds again"</button>
+    </div>
+  </section>
+}
+
+view Figure(label: Str, number: Int) {
+  <div><dt>{label}</dt><dd>{number.with_commas()}</dd></div>
+}
+
+pub view TimeLapse() {
+  live tick = time_lapse.frames.get(time_lapse.shown)?.tick else 0
+  live label = if time_lapse.is_playing { "Pause the time-lapse" } else { "Play the time-lapse" }
+
+  <div class="time-lapse">
+    <button class="icon" aria-label={@label} on.click={time_lapse.play_or_pause()}>
+      <Icon name={if time_lapse.is_playing { icons.pause } else { icons.play }}/>
+    </button>
+    <input
+      type="range"
+      aria-label="Time-lapse"
+      aria-valuetext={calendar.label(@tick)}
+      min="0"
+      max={time_lapse.frames.size - 1}
+      value={time_lapse.shown}
+      on.input={time_lapse.seek(value)}
+    />
+    <span>{calendar.label(@tick)}</span>
+  </div>
+}

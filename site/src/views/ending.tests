@@ -1,0 +1,56 @@
+import test_tabs { css, wait }
+import ../playing { clock, color_of_cell, open_season, point_at_cell, season_after }
+import ../rules/guest_book { stars_for }
+
+with test_tabs
+
+test "a whole season ends with its totals, its guest book and a time-lapse" {
+  set_time_limit(5m)
+  tab = open_season(7)
+  first_dune = color_of_cell(tab, 9, 7)
+  tab.click("Open the inn")
+  tab.click("Hurry")
+  wait(110s)
+  expect not tab.is_visible("New season")
+  while not tab.is_visible("New season") { wait(1s) }
+
+  // The page has to agree with the same season played by the rules alone.
+  model = season_after(7, 500)
+  stays = model.register.departures.map(it => it.stay)
+  (stars, turned_back) = (stays.sum(stars_for), stays.count(it => it.has_turned_back))
+  expect 58 <= stars <= 90 and turned_back > 0
+  expect tab.texts(css("hgroup p")) == ["Season 7: {stars} stars of 165"]
+  expect tab.texts(css("hgroup h2")) == ["“Bring your own shovel”"]
+  figures = [33 - turned_back, turned_back, stars, model.sand.blown_in, model.sand.blown_out, 0]
+  expect tab.texts(css("dd")) == figures.map(it => it.with_commas())
+  expect tab.texts(css(".stars")).map(text => text.replace("☆", "").char_count())
+    == stays.map(stars_for)
+  expect tab.texts(css("blockquote")).count(it => it.starts_with("Sent by post")) == turned_back
+
+  // The time-lapse plays by itself, stops where it's put, and starts again from its end.
+  expect tab.is_visible("Pause the time-lapse")
+  tab.type("Time-lapse", "100")
+  wait(1s)
+  expect tab.texts(css(".time-lapse span")) == ["Day 3, 08:00"]
+  expect color_of_cell(tab, 9, 7).b > first_dune.b + 40
+  tab.type("Time-lapse", "0")
+  expect (color_of_cell(tab, 9, 7).b - first_dune.b).abs() < 25
+  tab.press_in("Time-lapse", "end")
+  expect tab.texts(css(".time-lapse span"))[0].starts_with("Last morning")
+  tab.click("Play the time-lapse")
+  wait(1s)
+  expect tab.texts(css(".time-lapse span"))[0].starts_with("Day 1")
+
+  // It's too late to move a fence.
+  point_at_cell(tab, 11, 24)
+  tab.pointer_down()
+  tab.pointer_up()
+  expect tab.is_visible("Fence 1: column 11, row 24, running south")
+
+  expect tab.stored(:local, "best-stars") == "{stars}"
+  tab.click("Same winds again")
+  expect clock(tab) == "Day 1, 06:00" and tab.address() == "/?season=7"
+  tab.click("Open the inn")
+  expect tab.is_visible("No remarks yet. Guests sign as they leave.")
+  expect tab.attribute("Hurry", "aria-pressed") == "false"
+}
