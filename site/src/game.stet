@@ -1,7 +1,7 @@
 // The season that's being played, and the clock that drives it.
-import ./time_lapse
 import router
 import storage
+import ./time_lapse
 import ./rules/airflow { Airflow }
 import ./rules/calendar { ticks_per_second }
 import ./rules/fences { Fence, FenceId }

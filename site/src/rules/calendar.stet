@@ -19,12 +19,18 @@ pub fn hour_of(tick: Int) -> F64 {
   F64((tick + dawn_hour * ticks_per_hour) % ticks_per_day) / F64(ticks_per_hour)
 }
 
+pub fn is_night(tick: Int) -> Bool { not (6.0 <= hour_of(tick) < 22.0) }
+
 // The season runs a little past its last night, while the last guests leave.
 pub fn label(tick: Int) -> Text {
   time = "{(tick / ticks_per_hour + dawn_hour).floor_mod(24).zero_pad(2)}:00"
-  if day_of(tick) < day_count { "Day {day_of(tick) + 1}, {time}" } else { "Last morning, {time}" }
+  if day_of(tick) >= day_count { return "Check-out, {time}" }
+  "{if is_night(tick) { "Night" } else { "Day" }} {day_of(tick) + 1}, {time}"
 }
 
-expect label(0) == "Day 1, 06:00" and label(479) == "Day 1, 05:00" and label(480) == "Day 2, 06:00"
-expect label(7 * 480 + 45) == "Last morning, 08:00"
+expect label(0) == "Day 1, 06:00"
+  and label(479) == "Night 1, 05:00"
+  and label(480) == "Day 2, 06:00"
+
+expect label(7 * 480 + 45) == "Check-out, 08:00"
 expect hour_of(tick_at(3, 21) + 10) == 21.5

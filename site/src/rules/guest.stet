@@ -23,7 +23,8 @@ pub data Stay {
   door: Door? = none,
   has_turned_back: Bool = false,
   has_had_water: Bool = false,
-  had_sand_in_bed: Bool = false,
+  // How long their door was buried while they slept.
+  ticks_buried: Int = 0,
   // The steps on the way in that were through sand, or off the road.
   rough_steps: Int = 0,
   ticks_waited: Int = 0,
@@ -82,7 +83,7 @@ pub fn Guest.pass_time(edit self, sand: Sand, tick: Int) -> Bool {
   claim if result { @is_outside() }
 
   if @stage is :asleep(door) {
-    if going.cover_of(sand.depths[door.step]) == :buried { @stay.had_sand_in_bed = true }
+    if going.cover_of(sand.depths[door.step]) == :buried { @stay.ticks_buried += 1 }
     if tick >= @wakes_at { @stage = :fetching_water }
     return false
   }

@@ -83,13 +83,13 @@ test "a buried well sends a guest away thirsty" {
   expect not guest.stay.has_had_water and not guest.stay.has_turned_back
 }
 
-test "a door that's buried in the night lets sand into the bed" {
+test "a sleeper only minds their own door being buried" {
   var guest = Guest(0, Gate.west.cell, 900)
   walk_for(edit guest, 150, bare)
   walk_for(edit guest, 5, heaped(Door.red.step, 40))
-  expect not guest.stay.had_sand_in_bed
+  expect guest.stay.ticks_buried == 0
   walk_for(edit guest, 5, heaped(Door.blue.step, 40))
-  expect guest.stay.had_sand_in_bed
+  expect guest.stay.ticks_buried == 5
 }
 
 test "a traveler comes round a dune that has buried the road's end" {

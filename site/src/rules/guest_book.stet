@@ -1,4 +1,5 @@
-// What each guest makes of their stay. Every remark is about something that happened to them.
+// What each guest makes of their stay. A remark is chosen by what happened to them.
+import ./calendar { ticks_per_hour }
 import ./guest { Stay }
 import ./register { Departure }
 import ./remarks
@@ -12,8 +13,9 @@ pub table Grievance | stars: Int | label: Str {
   rough_road        | 1          | "A rough road"
 }
 
-// A guest doesn't mind less than this.
-const long_wait = 20
+// A guest doesn't mind less than these.
+const long_wait = ticks_per_hour
+const long_burial = 2 * ticks_per_hour
 const many_rough_steps = 8
 
 pub fn Grievance.is_felt(self, stay: Stay) -> Bool {
@@ -21,7 +23,7 @@ pub fn Grievance.is_felt(self, stay: Stay) -> Bool {
     :turned_back => stay.has_turned_back
     _ if stay.has_turned_back => false
     :thirsty => not stay.has_had_water
-    :sand_in_bed => stay.had_sand_in_bed
+    :sand_in_bed => stay.ticks_buried >= long_burial
     :kept_waiting => stay.ticks_waited >= long_wait
     :rough_road => stay.rough_steps >= many_rough_steps
   }

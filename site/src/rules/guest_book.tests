@@ -9,10 +9,10 @@ fn departed(stays: [Stay]) -> List<Departure> {
 test "each grievance costs its stars" {
   expect stars_for(good_night) == 5
   expect stars_for(Stay { ..good_night, has_had_water: false }) == 3
-  expect stars_for(Stay { ..good_night, had_sand_in_bed: true }) == 4
-  expect stars_for(Stay { ..good_night, rough_steps: 7, ticks_waited: 19 }) == 5
+  expect stars_for(Stay { ..good_night, ticks_buried: 40 }) == 4
+  expect stars_for(Stay { ..good_night, rough_steps: 7, ticks_waited: 19, ticks_buried: 39 }) == 5
   expect stars_for(Stay { ..good_night, rough_steps: 8, ticks_waited: 20 }) == 3
-  expect stars_for(Stay { had_sand_in_bed: true, rough_steps: 8, ticks_waited: 20 }) == 1
+  expect stars_for(Stay { ticks_buried: 40, rough_steps: 8, ticks_waited: 20 }) == 1
 }
 
 test "someone who never got in doesn't complain of the water" {

@@ -1,5 +1,6 @@
 // The one thing that the player most needs to hear just now.
-import ./calendar { day_count, hour_of }
+import ./calendar { day_count, is_night }
+import ./going { cover_of }
 import ./guest { Guest }
 import ./guest_book { name_of }
 import ./season { Season }
@@ -12,8 +13,16 @@ pub fn news_of(season: Season) -> News? {
     return News { text: "{name_of(guest.id, season.number)}: “{plea(guest)}”", is_urgent: true }
   }
 
-  hour = hour_of(season.tick)
-  if 6.0 <= hour < 22.0 or season.day() == day_count - 1 { return none }
+  for door in season.register.beds_taken() {
+    if cover_of(season.sand.depths[door.step]) == :buried {
+      return News {
+        text: "Sand is getting under the {door.label.lower_ascii()}, into the beds!",
+        is_urgent: true,
+      }
+    }
+  }
+
+  if not is_night(season.tick) or season.day() == day_count - 1 { return none }
   News { text: "At dawn: {season.tomorrow().label()}", is_urgent: false }
 }
 

@@ -1,4 +1,5 @@
 import ./fences { Fence }
+import ./grounds
 import ./helpers { at }
 
 test "tomorrow's wind is announced from ten at night until dawn" {
@@ -20,4 +21,12 @@ test "a guest who is shut out says so by name" {
   for _ in 0..10 { season.advance() }
   expect news_of(season)
     == News { text: "Tariq, tax collector: “I can't get to a free bed!”", is_urgent: true }
+}
+
+test "a buried door is news while someone sleeps behind it" {
+  var season = Season(7)
+  while news_of(season)?.is_urgent != true { season.advance() }
+  buried = grounds.Door.all.filter(door => season.sand.depths[door.step] >= 4)
+  door = buried.first_where(door => season.register.sleepers(door) > 0) else panic("no such door")
+  expect news_of(season)?.text == "Sand is getting under the {door.name} door, into the beds!"
 }

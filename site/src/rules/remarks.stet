@@ -34,7 +34,7 @@ const contented: List<Text> = [
   "The host stares at the weather vane all through dinner. Otherwise faultless.",
   "Slept like a stone. A whole one, not the ground-up kind.",
   "Found one grain in the bed. Have kept it as a souvenir.",
-  "Somebody was dragging fences about all night, and I bless them.",
+  "I had not known that a fence could be a kind of housemaid.",
   "My camel wishes it known that she has no complaints. This is a first.",
   "The wind does the housework here. I am taking the idea home.",
   "Came for a night. Left with the same weight in my pockets.",
@@ -72,6 +72,8 @@ const thirsty: List<Text> = [
   "I could hear the bucket down there, somewhere.",
   "Washed in sand. Rinsed in sand.",
   "My tongue and the towel are now hard to tell apart.",
+  "Let the bucket down. It went up.",
+  "Left as a raisin. I had arrived as a grape.",
   "A dry establishment, in every sense.",
 ]
 
@@ -83,6 +85,10 @@ const sand_in_bed: List<Text> = [
   "The sheets are about eighty grit.",
   "Dreamed I was an hourglass. Lower half.",
   "Something came in under the door all night, and it was the desert.",
+  "Made the bed this morning. It took a spade.",
+  "I asked for a firm mattress, and by dawn I had sandstone.",
+  "Found a small lizard living in my blanket. He was there first.",
+  "The bed has a tide line.",
   "The sandman need not have made such a point of it.",
 ]
 

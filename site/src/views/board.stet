@@ -1,6 +1,6 @@
 // The canvas, which shows the map and hears the pointer.
-import ../time_lapse
 import browser
+import ../time_lapse
 import ../rules/news { news_of }
 import ../draw/picture { Picture }
 import ../draw/scene { Scene }

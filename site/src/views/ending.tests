@@ -36,7 +36,7 @@ test "a whole season ends with its totals, its guest book and a time-lapse" {
   tab.type("Time-lapse", "0")
   expect (color_of_cell(tab, 9, 7).b - first_dune.b).abs() < 25
   tab.press_in("Time-lapse", "end")
-  expect tab.texts(css(".time-lapse span"))[0].starts_with("Last morning")
+  expect tab.texts(css(".time-lapse span"))[0].starts_with("Check-out")
   tab.click("Play the time-lapse")
   wait(1s)
   expect tab.texts(css(".time-lapse span"))[0].starts_with("Day 1")
