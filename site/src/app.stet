@@ -1,5 +1,6 @@
 // A game about keeping a desert inn clear of sand. The rules are in rules/, the canvas is painted
 // by draw/, and the rest of the page is in views/.
+import widgets/dialog { ConfirmDialog }
 import widgets/toasts { ToastList }
 import widgets/tooltips { Tooltips }
 import ./game
@@ -9,6 +10,7 @@ import ./views/book { Book }
 import ./views/chores { Chores }
 import ./views/ending { TimeLapse, Verdict }
 import ./views/forecast { Forecast }
+import ./views/help { Help }
 import ./views/top_bar { TopBar }
 import ./views/welcome { Welcome }
 
@@ -27,6 +29,8 @@ view Page() {
       }
       if game.phase != :getting_ready { <Book key={game.phase == :over}/> }
     </div>
+    if game.shows_help { <Help on.close={game.set_help(false)}/> }
+    <ConfirmDialog/>
     <Tooltips/>
     <ToastList/>
   </main>

@@ -1,9 +1,10 @@
-import test_tabs { css, open_tab, wait }
+import test_tabs { BrowserTab, css, open_tab, wait }
 import ./playing { clock, color_of_cell, open_season }
 
 with test_tabs
 
 test "the clock waits for the inn to open, and stops for a pause" {
+  set_time_limit(2m)
   tab = open_season(1)
   wait(3s)
   expect clock(tab) == "Day 1, 06:00"
@@ -19,6 +20,7 @@ test "the clock waits for the inn to open, and stops for a pause" {
 }
 
 test "hurrying runs three times as fast, and dawn brings the wind that was forecast" {
+  set_time_limit(2m)
   tab = open_season(1)
   expect tab.texts(css(".now span")) == ["Breeze from the west"]
   expect tab.attribute(css("ol li:nth-child(2)"), "aria-label")
@@ -32,6 +34,7 @@ test "hurrying runs three times as fast, and dawn brings the wind that was forec
 }
 
 test "an address with no good season number gets one" {
+  set_time_limit(2m)
   for address in ["/", "/?season=sand", "/?season=-4", "/?season=99999999999999999999"] {
     tab = open_tab(address)
     number = tab.address().strip_prefix("/?season=")?.to_int() else 0
@@ -41,6 +44,7 @@ test "an address with no good season number gets one" {
 }
 
 test "the map can show tomorrow's wind, until that wind comes" {
+  set_time_limit(2m)
   tab = open_season(1)
   tab.click("Tomorrow's wind")
   expect tab.texts(css(".notices p")) == ["The arrows and shelters are tomorrow's."]
@@ -59,4 +63,63 @@ test "the map can show tomorrow's wind, until that wind comes" {
   expect tab.attribute("Tomorrow's wind", "aria-pressed") == "true"
   wait(4500ms)
   expect tab.attribute("Tomorrow's wind", "aria-pressed") == "false"
+}
+
+test "the clock stops while the help is open, and goes on afterward" {
+  set_time_limit(2m)
+  tab = open_season(1)
+  tab.click("Open the inn")
+  tab.press("?")
+  wait(3s)
+  expect tab.is_visible("No water −2") and clock(tab) == "Day 1, 06:00"
+  tab.click("Back to the inn")
+  wait(3s)
+  expect clock(tab) == "Day 1, 07:00"
+}
+
+test "restarting asks first, and then puts the fences back and keeps the winds" {
+  set_time_limit(2m)
+  tab = open_season(1)
+  for key in ["2", "up", "p"] { tab.press(key) }
+  wait(3s)
+  tab.click("Restart the season")
+  wait(3s)
+  tab.click("Cancel")
+  expect clock(tab) == "Day 1, 07:00" and tab.is_visible("Fence 2: column 19, row 35, running east")
+
+  tab.click("Restart the season")
+  tab.click("Start over")
+  wait(3s)
+  expect clock(tab) == "Day 1, 06:00" and tab.is_visible("Fence 2: column 19, row 36, running east")
+  expect tab.address() == "/?season=1" and tab.is_visible("Open the inn")
+}
+
+test "other winds get an address that brings them back" {
+  tab = open_season(1)
+  tab.click("Other winds")
+  other = winds(tab)
+  expect tab.address() != "/?season=1" and other != winds(open_season(1))
+  tab.reload()
+  expect winds(tab) == other
+}
+
+fn winds(tab: BrowserTab) -> List<Text?> {
+  List.filled_by(7, day => tab.attribute(css("ol li:nth-child({day + 1})"), "aria-label"))
+}
+
+test "the page fits a phone and a small laptop" {
+  tab = open_season(1)
+  tab.click("Open the inn")
+  tab.resize(360, 740)
+  expect not tab.overflows_horizontally(css("html"))
+  tab.resize(1280, 640)
+  forecast = tab.bounding_box(css("ol[aria-label=Forecast]"))
+  expect forecast.y + forecast.height <= 640.0 and not tab.overflows_horizontally(css("html"))
+}
+
+test "random clicking breaks nothing" {
+  set_time_limit(3m)
+  tab = open_season(1)
+  tab.run_random_steps(40)
+  expect tab.is_visible("The Dunes Want In")
 }

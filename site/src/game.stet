@@ -1,6 +1,7 @@
 // The season that's being played, and the clock that drives it.
 import router
 import storage
+import widgets/dialog
 import ./time_lapse
 import ./rules/airflow { Airflow }
 import ./rules/calendar { ticks_per_second }
@@ -19,6 +20,7 @@ pub var current = Season(asked_for_season() else any_season())
 pub var phase = Phase.getting_ready
 pub var is_hurrying = false
 pub var is_looking_ahead = false
+pub var shows_help = false
 
 // The share of a tick that has gone by since the last one.
 pub var since_tick = 0.0
@@ -48,8 +50,11 @@ task keep_address {
   router.replace("?season={@season_number}")
 }
 
+// The clock also stops for as long as a dialog covers the map.
+pub live is_running = @phase == :playing and not @shows_help and not start_over.running
+
 task keep_time {
-  run while @phase == :playing
+  run while @is_running
 
   var last_frame = await Window.next_frame()
   while not @current.is_over() {
@@ -98,6 +103,22 @@ pub fn start_season(number: Int) {
 }
 
 pub fn start_new_season() { start_season(any_season()) }
+
+pub action start_over() {
+  skip if running
+
+  detail = "You'll go back to the first dawn, with the same winds to come."
+  if await dialog.confirm(
+    "Start over?",
+    detail: detail,
+    accept: "Start over",
+    is_destructive: true,
+  ) {
+    start_season(@season_number)
+  }
+}
+
+pub fn set_help(is_shown: Bool) { @shows_help = is_shown }
 
 pub fn play_or_pause() {
   @phase = match @phase {

@@ -5,7 +5,15 @@ import ./hands
 import ./rules/fences { FenceId, fence_count }
 import ./rules/grid { Direction }
 
-pub type Action = choose(FenceId) | nudge(Direction) | turn | let_go | pause | hurry | look_ahead
+pub type Action =
+  | choose(FenceId)
+  | nudge(Direction)
+  | turn
+  | let_go
+  | pause
+  | hurry
+  | look_ahead
+  | help
 
 pub live all: List<Command<Action>> = List.filled_by(fence_count, id => {
   Command { id: Action.choose(id), label: "Choose fence {id + 1}", keys: "{id + 1}" }
@@ -20,6 +28,7 @@ pub live all: List<Command<Action>> = List.filled_by(fence_count, id => {
     Command { id: :pause, label: "Pause or resume", keys: "p" },
     Command { id: :hurry, label: "Hurry", keys: "h" },
     Command { id: :look_ahead, label: "Show tomorrow's wind", keys: "t" },
+    Command { id: :help, label: "How to play", keys: "?" },
   ]
 
 var listener = Listener()
@@ -27,6 +36,7 @@ var listener = Listener()
 // Keys that have nothing to do are left to the browser, which scrolls with the arrows.
 fn applies(action: Action) -> Bool {
   match action {
+    :help => true
     _ if game.phase == :over => false
     :nudge(_) | :turn | :let_go => hands.chosen is not none
     else => true
@@ -44,5 +54,6 @@ pub fn press(event: KeyEvent) {
     :pause => game.play_or_pause()
     :hurry => game.toggle_hurry()
     :look_ahead => game.toggle_looking_ahead()
+    :help => game.set_help(true)
   }
 }

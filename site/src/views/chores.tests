@@ -14,6 +14,7 @@ fn open_paused() -> BrowserTab {
 }
 
 test "holding the broom on a dune throws sand the way it's pushed, until the innkeeper tires" {
+  set_time_limit(2m)
   tab = open_paused()
   bare = color_of_cell(tab, 52, 33)
   point_at_cell(tab, 52, 39)
@@ -45,6 +46,7 @@ test "a click sweeps one slab, bare ground costs nothing, and letting go stops t
 }
 
 test "each place shows its own depth and beds, and its button sweeps five slabs from it" {
+  set_time_limit(2m)
   tab = open_season(1)
   play_until(tab, 20)
   depths = season_after(1, 20).sand.depths

@@ -15,6 +15,25 @@ pub view TopBar() {
     <div class="controls">
       if game.phase != :over { <LookAhead/> }
       if game.phase is :playing | :paused { <ClockButtons/> }
+      if game.phase == :getting_ready {
+        <button
+          class="icon ghost"
+          aria-label="Other winds"
+          data-tip="Deal a different week of winds"
+          on.click={game.start_new_season()}
+        >
+          <Icon name={icons.dices}/>
+        </button>
+      }
+      <button
+        class="icon ghost"
+        aria-label="How to play"
+        data-tip="How to play"
+        data-tip-keys="?"
+        on.click={game.set_help(true)}
+      >
+        <Icon name={icons.circle_question_mark}/>
+      </button>
     </div>
   </header>
 }
@@ -58,5 +77,13 @@ view ClockButtons() {
     on.click={game.toggle_hurry()}
   >
     <Icon name={icons.fast_forward}/>
+  </button>
+  <button
+    class="icon ghost"
+    aria-label="Restart the season"
+    data-tip="Restart the season"
+    on.click={game.start_over()}
+  >
+    <Icon name={icons.rotate_ccw}/>
   </button>
 }

@@ -19,7 +19,7 @@ pub view Advice() {
         <b>"Drag a fence"</b>
         " to move it, and "
         <b>"click it"</b>
-        " to turn it. Try one now: the clock is stopped."
+        " to turn it. You can do that while the clock is stopped, too."
       </p>
     </li>
     <li class="shelter">

@@ -1,0 +1,31 @@
+// The rules and the keys, in a dialog.
+import widgets/dialog { Dialog }
+import widgets/shortcuts
+import ../keys
+import ../rules/going { deepest_wade }
+import ../rules/guest_book { Grievance, most_stars }
+import ./welcome { Advice }
+
+pub view Help(on.close) {
+  <Dialog class="help" aria-label="How to play" on.close={on.close()}>
+    <h2 tabindex="-1" autofocus>"How to play"</h2>
+    <div class="topics">
+      <div>
+        <Advice/>
+        <h3>"Guests"</h3>
+        <p>
+          "A guest takes the easiest route to a door with a free bed, and goes to the well in the morning. "
+          "Fences stop them, and so does sand that's more than {deepest_wade} slabs deep. "
+          "If there's no way, they wait three hours for you to make one."
+        </p>
+        <p>"Each has {most_stars} stars to give, and takes some off:"</p>
+        <ul class="grievances">
+          for grievance in Grievance.all { <li>"{grievance.label} −{grievance.stars}"</li> }
+        </ul>
+        <p>"Anyone who gets a bed gives at least one."</p>
+      </div>
+      <shortcuts.Sheet commands={keys.all}/>
+    </div>
+    <footer><button class="primary" on.click={on.close()}>"Back to the inn"</button></footer>
+  </Dialog>
+}
