@@ -90,8 +90,10 @@ fn finish() {
   @phase = :over
   won = @stars
   @best.change(it => it = max(it, won))
-  if not Window.matches_media("(prefers-reduced-motion: reduce)") { time_lapse.play_or_pause() }
+  if not wants_less_motion() { time_lapse.play_or_pause() }
 }
+
+pub fn wants_less_motion() -> Bool { Window.matches_media("(prefers-reduced-motion: reduce)") }
 
 pub fn start_season(number: Int) {
   @current = Season(number)

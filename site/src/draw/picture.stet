@@ -25,9 +25,11 @@ pub type Picture {
   dust: Dust = Dust(),
   since_relief: F64 = 1000.0,
   age: F64 = 0.0,
+  is_calm: Bool,
 }
 
-pub fn Picture.new(canvas_pen: Pen) -> Picture {
+// A calm picture leaves out the motion that's only for show.
+pub fn Picture.new(canvas_pen: Pen, is_calm: Bool) -> Picture {
   pen.measure_in_cells(canvas_pen)
   Picture {
     pen: canvas_pen,
@@ -35,15 +37,18 @@ pub fn Picture.new(canvas_pen: Pen) -> Picture {
     dunes: pen.new_layer(relief.width, relief.height),
     shelter: pen.new_layer(columns, rows),
     relief: Relief(),
+    is_calm,
   }
 }
 
 // `seconds` is the time since the last frame.
 pub fn Picture.draw(edit self, scene: Scene, seconds: F64) {
-  @age += seconds
   @since_relief += seconds
   if @since_relief >= seconds_between_reliefs { @paint_dunes(scene) }
-  @dust.blow(scene.air, scene.strength, seconds)
+  if not @is_calm {
+    @age += seconds
+    @dust.blow(scene.air, scene.strength, seconds)
+  }
 
   @draw_land(scene)
   @draw_standing_things(scene)
@@ -56,10 +61,11 @@ pub fn Picture.draw(edit self, scene: Scene, seconds: F64) {
 }
 
 fn Picture.paint_dunes(edit self, scene: Scene) {
-  @relief.follow(scene.depths, 1.0 - (-@since_relief / scene.lag).exp())
+  share = 1.0 - (-@since_relief / scene.lag).exp()
+  @since_relief = 0.0
+  if not @relief.follow(scene.depths, share) { return }
   @relief.paint(scene.air.toward)
   @dunes.put_image_data(ImageData(@relief.pixels, relief.width, sh: relief.height), 0, 0)
-  @since_relief = 0.0
 }
 
 fn Picture.draw_land(self, scene: Scene) {

@@ -36,9 +36,16 @@ fn wobble_at(pixel: Int) -> F64 {
   F64(shading.noise(at / 26.0) * 2.2 + shading.noise(at / 9.0) * 0.5)
 }
 
-// Moves some share of the way to the real depths.
-pub fn Relief.follow(edit self, depths: [Int], share: F64) {
-  for cell in 0..cell_count { @depths[cell] += (F64(depths[cell]) - @depths[cell]) * share }
+// Moves some share of the way to the real depths, and returns false if it was already there.
+pub fn Relief.follow(edit self, depths: [Int], share: F64) -> Bool {
+  var has_moved = false
+  for cell in 0..cell_count {
+    gap = F64(depths[cell]) - @depths[cell]
+    @depths[cell] += gap * share
+    if gap.abs() > 0.02 { has_moved = true }
+  }
+
+  has_moved
 }
 
 pub fn Relief.paint(edit self, wind: Direction) {

@@ -50,7 +50,8 @@ fn describe(fence: Fence) -> Text {
 }
 
 fn animate(canvas: HTMLCanvasElement) {
-  var picture = Picture(canvas.get_context("2d", alpha: false) else return)
+  pen = canvas.get_context("2d", alpha: false) else return
+  var picture = Picture(pen, game.wants_less_motion())
   var last_frame = await Window.next_frame()
   loop {
     now = await Window.next_frame()

@@ -20,7 +20,7 @@ pub view Verdict() {
     <dl>
       <Figure label="Guests who stayed" number={guest_count - @turned_back}/>
       <Figure label="Turned back" number={@turned_back}/>
-      <Figure label="Your best stars" number={game.best_stars}/>
+      <Figure label="Most stars yet" number={game.best_stars}/>
       <Figure label="Slabs blown in" number={@season.sand.blown_in}/>
       <Figure label="Blown out" number={@season.sand.blown_out}/>
       <Figure label="Swept by hand" number={@season.broom.swept}/>

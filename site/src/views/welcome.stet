@@ -19,7 +19,7 @@ pub view Advice() {
         <b>"Drag a fence"</b>
         " to move it, and "
         <b>"click it"</b>
-        " to turn it. You can do that while the clock is stopped, too."
+        " to turn it. It does most across the wind, and nothing edge on."
       </p>
     </li>
     <li class="shelter">

@@ -1,0 +1,60 @@
+import test_tabs { BrowserTab, TestColor, css, wait }
+import ../playing { color_of_cell, open_season, pixel_of, play_until, season_after }
+import ../rules/grid { Cell, Direction, column_of, neighbor, row_of }
+
+with test_tabs
+
+// With less motion, no streak of dust can cross the pixel that's being read.
+fn open_calm() -> BrowserTab {
+  tab = open_season(1)
+  tab.set_reduced_motion(true)
+  tab.reload()
+  tab.set_frame_rate(4)
+  tab
+}
+
+fn color_at(tab: BrowserTab, cell: Cell, above: Int = 0) -> TestColor {
+  (x, y) = pixel_of(tab, column_of(cell), row_of(cell) - above)
+  tab.color_at(css("canvas"), x, y)
+}
+
+fn around(depths: [Int], cell: Cell) -> List<Int> {
+  Direction.all.map(way => depths[neighbor(cell, way) else cell]) + [depths[cell]]
+}
+
+test "dunes, bare ground and guests are drawn where the rules have them" {
+  set_time_limit(2m)
+  tab = open_calm()
+  play_until(tab, 16)
+  wait(3s)
+  model = season_after(1, 16)
+
+  // Nothing but sand and ground is in these rows.
+  cells = List<Cell>.filled_by(120, index => 120 + index * 3)
+  deep = cells.filter(cell => around(model.sand.depths, cell).all(depth => depth >= 3))
+  bare = cells.filter(cell => around(model.sand.depths, cell).sum() == 0)
+  expect deep.size >= 5 and bare.size >= 5
+  for color in deep.map(cell => color_at(tab, cell)) { expect color.r - color.b > 80 }
+  for color in bare.map(cell => color_at(tab, cell)) { expect color.r - color.b < 60 }
+
+  // The third guest wears green, and stands about two cells tall.
+  walker = model.register.guests.first_where(guest => guest.id == 2) else panic("no third guest")
+  expect walker.stage == :arriving
+  nearby =
+    [walker.at, walker.from].flat_map(cell => [color_at(tab, cell), color_at(tab, cell, above: 1)])
+  expect nearby.has(TestColor { r: 31, g: 122, b: 102, a: 255 })
+}
+
+test "a door shows until sand has climbed over it" {
+  set_time_limit(2m)
+  tab = open_calm()
+  expect color_of_cell(tab, 30, 19).g < 80
+
+  tab.click("Open the inn")
+  tab.click("Hurry")
+  wait(18s)
+  tab.click("Pause")
+  wait(2s)
+  expect tab.texts(css(".cover span"))[1] == "Buried"
+  expect color_of_cell(tab, 30, 19).g > 90
+}
