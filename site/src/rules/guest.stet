@@ -68,6 +68,10 @@ pub fn Guest.is_outside(self) -> Bool { @stage is :arriving | :fetching_water | 
 
 // Any one of these cells would do for what the guest wants next.
 pub fn Guest.goals(self, free_doors: [Door]) -> List<Cell> {
+  claim if @stage == :arriving {
+    every door in free_doors { result.has(door.step) }
+  }
+
   match @stage {
     :arriving => free_doors.map(door => door.step)
     :fetching_water => [grounds.well_step]

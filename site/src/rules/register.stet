@@ -5,6 +5,7 @@ import ./fences { Fences }
 import ./going { terrain_of }
 import ./grounds { Door, Gate, beds_per_door }
 import ./guest { Guest, Stay, way_in }
+import ./route { is_cut_off }
 import ./sand { Sand }
 
 const guests_each_day = [3, 4, 4, 5, 5, 6, 6]
@@ -75,6 +76,14 @@ fn Register.admit(edit self, sand: Sand, fences: Fences, tick: Int) {
 }
 
 fn Register.let_act(edit self, index: Int, sand: Sand, fences: Fences, tick: Int) {
+  require 0 <= index < @guests.size
+  spec before = (old @guests)[index]
+
+  // A guest only turns back if this very sand and these fences keep them from every free bed.
+  claim if @guests[index].stay.has_turned_back != before.stay.has_turned_back {
+    is_cut_off(terrain_of(sand, fences.posts()), before.at, before.goals(old @free_doors()))
+  }
+
   var guest = copy @guests[index]
   if guest.pass_time(sand, tick) {
     guest.decide(terrain_of(sand, fences.posts()), sand, @free_doors(), tick)

@@ -69,6 +69,7 @@ pub fn Sand.blow_out(edit self, cell: Cell) {
 pub fn Sand.shift(edit self, from: Cell, to: Cell) {
   proved require @depths[from] > 0 and not @walls[to]
   claim identical(self, Sand { ..old self, depths: @depths })
+  claim @depths[to] > 0
 
   lift_slab(edit @depths, @walls, from)
   drop_slab(edit @depths, @walls, to)

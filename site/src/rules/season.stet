@@ -45,6 +45,9 @@ pub fn Season.is_over(self) -> Bool {
 }
 
 pub fn Season.advance(edit self) {
+  // So the sand's total only changes by what `blow_in` and `blow_out` have counted at the edges.
+  claim @sand.at_start == old @sand.at_start
+
   if @is_over() { return }
 
   today = copy @weather()
