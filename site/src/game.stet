@@ -15,6 +15,7 @@ pub type Phase = getting_ready | playing | paused | over
 
 const highest_season = 9999
 const hurry = 3.0
+pub const slabs_per_chore = 5
 
 pub var current = Season(asked_for_season() else any_season())
 pub var phase = Phase.getting_ready
@@ -40,8 +41,18 @@ live tomorrows_wind = @current.tomorrow().toward
 pub live entries = guest_book.entries(@departures, @season_number)
 pub live stars = guest_book.total_stars(@departures)
 
+live best = storage.slot("best-stars", 0)
+pub live best_stars = max(@best.value, @stars)
+
+pub live has_tomorrow = @current.day() < calendar.day_count - 1
+
 // What the fences would do in the next day's wind, if they stayed where they are.
 pub live tomorrows_air = Airflow(@tomorrows_wind, @fences)
+
+// The clock also stops for as long as a dialog covers the map.
+live is_running = @phase == :playing and not @shows_help and not start_over.running
+
+pub fn wants_less_motion() -> Bool { Window.matches_media("(prefers-reduced-motion: reduce)") }
 
 // The address names the season, so that a friend can be sent the same weather.
 task keep_address {
@@ -49,9 +60,6 @@ task keep_address {
 
   router.replace("?season={@season_number}")
 }
-
-// The clock also stops for as long as a dialog covers the map.
-pub live is_running = @phase == :playing and not @shows_help and not start_over.running
 
 task keep_time {
   run while @is_running
@@ -83,17 +91,12 @@ fn advance() {
   if @current.day() != day { @is_looking_ahead = false }
 }
 
-live best = storage.slot("best-stars", 0)
-pub live best_stars = max(@best.value, @stars)
-
 fn finish() {
   @phase = :over
   won = @stars
   @best.change(it => it = max(it, won))
   if not wants_less_motion() { time_lapse.play_or_pause() }
 }
-
-pub fn wants_less_motion() -> Bool { Window.matches_media("(prefers-reduced-motion: reduce)") }
 
 pub fn start_season(number: Int) {
   @current = Season(number)
@@ -110,14 +113,8 @@ pub action start_over() {
   skip if running
 
   detail = "You'll go back to the first dawn, with the same winds to come."
-  if await dialog.confirm(
-    "Start over?",
-    detail: detail,
-    accept: "Start over",
-    is_destructive: true,
-  ) {
-    start_season(@season_number)
-  }
+  is_sure = await dialog.confirm("Start over?", detail: detail, accept: "Start over")
+  if is_sure { start_season(@season_number) }
 }
 
 pub fn set_help(is_shown: Bool) { @shows_help = is_shown }
@@ -132,8 +129,6 @@ pub fn play_or_pause() {
 
 pub fn toggle_hurry() { @is_hurrying = not @is_hurrying }
 
-pub live has_tomorrow = @current.day() < calendar.day_count - 1
-
 pub fn toggle_looking_ahead() { @is_looking_ahead = @has_tomorrow and not @is_looking_ahead }
 
 // This does nothing if there's no room for the fence there.
@@ -145,8 +140,6 @@ pub fn move_fence(id: FenceId, to: Fence) {
 pub fn sweep(at: Cell, toward: Direction) -> ignorable Cell? {
   if @phase == :over { none } else { @current.sweep(at, toward) }
 }
-
-pub const slabs_per_chore = 5
 
 // Sweeps downwind, so that the wind will carry on with the job.
 pub fn sweep_place(place: Place) {

@@ -91,3 +91,18 @@ test "the keys choose, move and turn a fence, and say when it can't turn" {
   expect fence(tab, 3) == "column 30, row 39, running east"
   expect tab.is_visible("There's no room to turn that fence. Move it into the open first.")
 }
+
+test "opening the help in the middle of a drag puts the fence back, and the next drag works" {
+  tab = open_season(1)
+  pick_up(tab, 19, 36)
+  point_at_cell(tab, 25, 6)
+  tab.press("?")
+  tab.pointer_up()
+  tab.press("escape")
+  expect fence(tab, 2) == "column 19, row 36, running east"
+
+  pick_up(tab, 19, 36)
+  point_at_cell(tab, 19, 34)
+  tab.pointer_up()
+  expect fence(tab, 2) == "column 19, row 34, running east"
+}

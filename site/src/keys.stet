@@ -2,7 +2,7 @@
 import widgets/shortcuts { Command, Listener }
 import ./game
 import ./hands
-import ./rules/fences { FenceId, fence_count }
+import ./rules/fences { FenceId }
 import ./rules/grid { Direction }
 
 pub type Action =
@@ -15,21 +15,22 @@ pub type Action =
   | look_ahead
   | help
 
-pub live all: List<Command<Action>> = List.filled_by(fence_count, id => {
-  Command { id: Action.choose(id), label: "Choose fence {id + 1}", keys: "{id + 1}" }
-})
-  + [
-    Command { id: :nudge(:north), label: "Move it north", keys: "up" },
-    Command { id: :nudge(:south), label: "Move it south", keys: "down" },
-    Command { id: :nudge(:west), label: "Move it west", keys: "left" },
-    Command { id: :nudge(:east), label: "Move it east", keys: "right" },
-    Command { id: :turn, label: "Turn it", keys: "r" },
-    Command { id: :let_go, label: "Let it go", keys: "escape" },
-    Command { id: :pause, label: "Pause or resume", keys: "p" },
-    Command { id: :hurry, label: "Hurry", keys: "h" },
-    Command { id: :look_ahead, label: "Show tomorrow's wind", keys: "t" },
-    Command { id: :help, label: "How to play", keys: "?" },
-  ]
+pub live all: List<Command<Action>> = [
+  Command { id: :choose(0), label: "Choose fence 1", keys: "1" },
+  Command { id: :choose(1), label: "Choose fence 2", keys: "2" },
+  Command { id: :choose(2), label: "Choose fence 3", keys: "3" },
+  Command { id: :choose(3), label: "Choose fence 4", keys: "4" },
+  Command { id: :nudge(:north), label: "Move it north", keys: "up" },
+  Command { id: :nudge(:south), label: "Move it south", keys: "down" },
+  Command { id: :nudge(:west), label: "Move it west", keys: "left" },
+  Command { id: :nudge(:east), label: "Move it east", keys: "right" },
+  Command { id: :turn, label: "Turn it", keys: "r" },
+  Command { id: :let_go, label: "Let it go", keys: "escape" },
+  Command { id: :pause, label: "Pause or resume", keys: "p" },
+  Command { id: :hurry, label: "Hurry", keys: "h" },
+  Command { id: :look_ahead, label: "Show tomorrow's wind", keys: "t" },
+  Command { id: :help, label: "How to play", keys: "?" },
+]
 
 var listener = Listener()
 
@@ -54,6 +55,9 @@ pub fn press(event: KeyEvent) {
     :pause => game.play_or_pause()
     :hurry => game.toggle_hurry()
     :look_ahead => game.toggle_looking_ahead()
-    :help => game.set_help(true)
+    :help => {
+      hands.cancel()
+      game.set_help(true)
+    }
   }
 }
