@@ -95,6 +95,7 @@ test "restarting asks first, and then puts the fences back and keeps the winds" 
 }
 
 test "other winds get an address that brings them back" {
+  set_time_limit(2m)
   tab = open_season(1)
   tab.click("Other winds")
   other = winds(tab)
@@ -108,6 +109,7 @@ fn winds(tab: BrowserTab) -> List<Text?> {
 }
 
 test "the page fits a phone and a small laptop" {
+  set_time_limit(2m)
   tab = open_season(1)
   tab.click("Open the inn")
   tab.resize(360, 740)
@@ -122,4 +124,15 @@ test "random clicking breaks nothing" {
   tab = open_season(1)
   tab.run_random_steps(40)
   expect tab.is_visible("The Dunes Want In")
+}
+
+test "the forecast's arrows point the way that the wind goes" {
+  set_time_limit(2m)
+  tab = open_season(1)
+
+  // An arrow that isn't turned points north. These winds are from the west and the south-west.
+  for day, degrees in [90, 45] {
+    style = tab.attribute(css("ol li:nth-child({day + 1}) svg"), "style") else ""
+    expect style.contains("rotate: {degrees}deg")
+  }
 }

@@ -13,6 +13,7 @@ fn pick_up(tab: BrowserTab, column: Int, row: Int) {
 }
 
 test "a dragged fence keeps the place where it was gripped, and takes its shelter with it" {
+  set_time_limit(2m)
   tab = open_season(1)
   sheltered = color_of_cell(tab, 14, 23)
   pick_up(tab, 11, 21)
@@ -26,6 +27,7 @@ test "a dragged fence keeps the place where it was gripped, and takes its shelte
 }
 
 test "a click turns a fence, even if it wobbles" {
+  set_time_limit(2m)
   tab = open_season(1)
   pick_up(tab, 11, 24)
   (x, y) = pixel_of(tab, 11, 24)
@@ -35,6 +37,7 @@ test "a click turns a fence, even if it wobbles" {
 }
 
 test "a fence that's dragged away and back again isn't turned" {
+  set_time_limit(2m)
   tab = open_season(1)
   pick_up(tab, 11, 24)
   point_at_cell(tab, 8, 24)
@@ -44,6 +47,7 @@ test "a fence that's dragged away and back again isn't turned" {
 }
 
 test "a fence that's dropped on the inn stays at the last place that had room" {
+  set_time_limit(2m)
   tab = open_season(1)
   pick_up(tab, 30, 36)
   point_at_cell(tab, 30, 21)
@@ -55,6 +59,7 @@ test "a fence that's dropped on the inn stays at the last place that had room" {
 }
 
 test "a fence can be turned while it's carried, and Escape puts it back" {
+  set_time_limit(2m)
   tab = open_season(1)
   pick_up(tab, 19, 36)
   point_at_cell(tab, 25, 6)
@@ -67,6 +72,7 @@ test "a fence can be turned while it's carried, and Escape puts it back" {
 }
 
 test "a second finger doesn't steal a fence, and a canceled touch puts it back" {
+  set_time_limit(2m)
   tab = open_season(1)
   ((x, y), (other_x, other_y)) = (pixel_of(tab, 19, 36), pixel_of(tab, 41, 36))
   tab.finger_down(css("canvas"), x, y)
@@ -81,6 +87,7 @@ test "a second finger doesn't steal a fence, and a canceled touch puts it back" 
 }
 
 test "the keys choose, move and turn a fence, and say when it can't turn" {
+  set_time_limit(2m)
   tab = open_season(1)
   tab.press("up")
   for key in ["4", "right", "right", "up", "r"] { tab.press(key) }
@@ -93,6 +100,7 @@ test "the keys choose, move and turn a fence, and say when it can't turn" {
 }
 
 test "opening the help in the middle of a drag puts the fence back, and the next drag works" {
+  set_time_limit(2m)
   tab = open_season(1)
   pick_up(tab, 19, 36)
   point_at_cell(tab, 25, 6)

@@ -21,3 +21,9 @@ test "the airflow follows the fences, and the wind at dawn" {
   dawn = after(evening, 1)
   expect dawn.air == Airflow(dawn.forecast[1].toward, dawn.fences.all)
 }
+
+test "the innkeeper gets their strength back as the season goes on" {
+  var season = Season(1)
+  for _ in 0..12 { season.sweep(at(9, 7), :east) }
+  expect season.broom.strength == 18 and after(season, 60).broom.strength == 28
+}

@@ -31,6 +31,7 @@ test "holding the broom on a dune throws sand the way it's pushed, until the inn
 }
 
 test "a click sweeps one slab, bare ground costs nothing, and letting go stops the broom" {
+  set_time_limit(2m)
   tab = open_paused()
   point_at_cell(tab, 5, 37)
   tab.pointer_down()

@@ -1,6 +1,6 @@
 import test_tabs { css, wait }
 import ../playing { clock, color_of_cell, open_season, point_at_cell, season_after }
-import ../rules/guest_book { stars_for }
+import ../rules/guest_book { name_of, stars_for }
 
 with test_tabs
 
@@ -10,7 +10,12 @@ test "a whole season ends with its totals, its guest book and a time-lapse" {
   first_dune = color_of_cell(tab, 9, 7)
   tab.click("Open the inn")
   tab.click("Hurry")
-  wait(110s)
+  wait(30s)
+  so_far = season_after(7, 90).register.departures
+  expect tab.texts(css(".score"))
+    == ["★ {so_far.sum(it => stars_for(it.stay))} of {so_far.size * 5}"]
+  expect tab.texts(css("cite")) == so_far.reversed().map(it => name_of(it.id, 7))
+  wait(80s)
   expect not tab.is_visible("New season")
   while not tab.is_visible("New season") { wait(1s) }
 
