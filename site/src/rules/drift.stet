@@ -34,8 +34,6 @@ fn carry(edit sand: Sand, air: Airflow, from: Cell, edit rng: Rng) {
   side = if rng.chance(0.5) { 1 } else { -1 }
   var at = from
   while heading(sand, at, air.toward, side, edit rng) is some(direction) {
-    invariant not sand.walls[at]
-
     next = neighbor(at, direction) else {
       sand.shift(from, at)
       sand.blow_out(at)

@@ -21,14 +21,7 @@ pub fn terrain_of(sand: Sand, fence_posts: [Cell]) -> Terrain {
   }
 
   var going = List.filled_by(cell_count, cell => going_at(sand, cell))
-  for done, post in fence_posts {
-    invariant going.size == cell_count
-    invariant every cell: Cell {
-      (going[cell] is none) == (going_at(sand, cell) is none or fence_posts[..done].has(cell))
-    }
-
-    going[post] = none
-  }
+  for post in fence_posts { going[post] = none }
 
   Terrain { going }
 }

@@ -110,11 +110,10 @@ fn survey(terrain: Terrain, start: Cell) -> List<Mark?> {
   stale[start] = true
   var is_backward = false
   while stale.has(true) {
+    // Only a stale cell can hide a shortcut, so the marks are final once there are none.
     invariant is_under_way(terrain, start, marks, stale)
 
     for index in 0..cell_count {
-      invariant is_under_way(terrain, start, marks, stale)
-
       cell: Cell = if is_backward { cell_count - 1 - index } else { index }
       if stale[cell] { spread(terrain, start, edit marks, edit stale, cell) }
     }

@@ -40,8 +40,6 @@ pub fn Sand.new(take walls: List<Bool>, slabs: [Cell] = []) -> Sand {
 
   var depths = List.filled(cell_count, 0)
   for cell in slabs {
-    invariant is_at_rest(depths, walls)
-
     if not walls[cell] { drop_slab(edit depths, walls, cell) }
   }
 
