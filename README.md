@@ -38,8 +38,11 @@ score is saved. A reload starts the season again.
 - **Each step that a guest takes is the first of an easiest passable route** to what they want next,
   out of all the routes there are. What one step costs is only tested.
 - **A guest only turns back when there's no route** to any door that has a free bed. A cell is
-  impassable exactly when it has a building, a fence post or more than 3 slabs of sand. Which cells a
-  fence stands in is only tested, and so is the rule against cutting diagonally past such a cell.
+  impassable exactly when it has a building, a fence post or more than 3 slabs of sand. The rule against
+  cutting diagonally past such a cell is only tested.
+- **The fences always stand where they may.** Each is a line of nine posts, or seven on a slant. All
+  of them are on the map, and none is on a building, a doorstep or another fence's post. A move is
+  refused only if it would break that, and then nothing moves.
 - **No door ever has more than two sleepers, and nobody arrives to find the inn full.**
 - A guest gives no stars exactly when they turned back, and five exactly when they had no grievance.
 
@@ -52,7 +55,7 @@ The proofs are about calls that finish. That a route search and a season do fini
 - Fences matter more than the broom. In three whole seasons, a simple keeper who only moves fences
   wins over 70% of the stars, and an idle one under 55%. One who only sweeps gains less than half as
   much as the first.
-- Where a fence may stand, the guests' timetable, their grievances and their remarks.
+- The guests' timetable, their grievances and their remarks.
 - All of the page. Its tests drag, sweep and play a whole season in Chromium, and compare the figures
   and some of the canvas's pixels with the rules' own answers.
 

@@ -19,8 +19,25 @@ fn Fence.reach(self) -> Int {
   if @along.is_diagonal() { half_length - 1 } else { half_length }
 }
 
+// A fence is a line of nine posts, or seven on a slant.
+pub spec fn Fence.stands_in(self, cell: Cell) -> Bool {
+  @runs_through(column_of(cell) - column_of(@middle), row_of(cell) - row_of(@middle))
+}
+
+// x and y are counted from its middle.
+spec fn Fence.runs_through(self, x: Int, y: Int) -> Bool {
+  match @along {
+    :east | :west => y == 0 and x.abs() <= 4
+    :north | :south => x == 0 and y.abs() <= 4
+    :south_east | :north_west => x == y and x.abs() <= 3
+    :south_west | :north_east => x == -y and x.abs() <= 3
+  }
+}
+
 // The cells that it stands in, apart from any that would be off the map.
 pub fn Fence.posts(self) -> List<Cell> {
+  claim every cell: Cell { result.has(cell) == @stands_in(cell) }
+
   var posts = List<Cell>()
   for offset in -@reach()..=@reach() {
     post = cell_at(column_of(@middle) + @along.dx * offset, row_of(@middle) + @along.dy * offset)
@@ -37,15 +54,43 @@ pub fn Fence.ends(self) -> (Point, Point) {
 
 pub fn Fence.turned(self) -> Fence { Fence { ..self, along: @along.turned(1) } }
 
+// All of it is on the map, and none of it is on a building or a doorstep.
+spec fn Fence.may_stand(self) -> Bool {
+  (every x in -4..=4 {
+    every y in -4..=4 {
+      if @runs_through(x, y) {
+        0 <= column_of(@middle) + x < grid.columns and 0 <= row_of(@middle) + y < grid.rows
+      }
+    }
+  })
+    and every cell: Cell {
+      if @stands_in(cell) { not grounds.is_wall(cell) and not grounds.is_step(cell) }
+    }
+}
+
+spec fn are_apart(one: Fence, other: Fence) -> Bool {
+  every cell: Cell { not (one.stands_in(cell) and other.stands_in(cell)) }
+}
+
 fn Fence.is_on_free_ground(self) -> Bool {
+  claim result == @may_stand()
+
   @posts().size == 2 * @reach() + 1
     and @posts().all(post => not grounds.is_wall(post) and not grounds.is_step(post))
 }
 
-fn Fence.touches(self, other: Fence) -> Bool { @posts().any(post => other.posts().has(post)) }
+fn Fence.touches(self, other: Fence) -> Bool {
+  claim result == not are_apart(self, other)
+
+  @posts().any(post => other.posts().has(post))
+}
 
 pub type Fences { pub readonly all: List<Fence> }
   claim @all.size == fence_count
+  claim every fence in @all { fence.may_stand() }
+  claim every id, fence in @all {
+    every other_id, other in @all { other_id == id or are_apart(fence, other) }
+  }
 
 // The first stands across the first day's wind, as an example. The rest wait south of the road.
 pub fn Fences.new() -> Fences {
@@ -54,9 +99,19 @@ pub fn Fences.new() -> Fences {
   Fences { all: [example, spares[0], spares[1], spares[2]] }
 }
 
-pub fn Fences.posts(self) -> List<Cell> { @all.flat_map(fence => fence.posts()) }
+pub fn Fences.posts(self) -> List<Cell> {
+  claim every cell: Cell {
+    result.has(cell) == any fence in @all { fence.stands_in(cell) }
+  }
+
+  @all.flat_map(fence => fence.posts())
+}
 
 pub fn Fences.has_room(self, id: FenceId, moved: Fence) -> Bool {
+  claim result
+    == (moved.may_stand()
+      and every other_id, other in @all { other_id == id or are_apart(moved, other) })
+
   for other_id, other in @all {
     if other_id != id and moved.touches(other) { return false }
   }
