@@ -41,8 +41,8 @@ score is saved. A reload starts the season again.
   impassable exactly when it has a building, a fence post or more than 3 slabs of sand. The rule against
   cutting diagonally past such a cell is only tested.
 - **The fences always stand where they may.** Each is a line of nine posts, or seven on a slant. All
-  of them are on the map, and none is on a building, a doorstep or another fence's post. A move is
-  refused only if it would break that, and then nothing moves.
+  of them are on the map, and none is on a building, a doorstep or another fence's post, and no two
+  fences cross. A move is refused only if it would break that, and then nothing moves.
 - **No door ever has more than two sleepers, and nobody arrives to find the inn full.**
 - A guest gives no stars exactly when they turned back, and five exactly when they had no grievance.
 
@@ -67,7 +67,7 @@ The proofs are about calls that finish. That a route search and a season do fini
 - If there's no way in from the road's end, a guest enters up to 12 cells along that edge.
 - Guests mind an hour of waiting, eight steps in that are sandy or off the road, and two hours of
   their door being buried while they sleep.
-- A fence can't stand on a building, a doorstep or another fence. It can block the road.
+- A fence can't stand on a building, a doorstep or another fence, or cross one. It can block the road.
 
 ## The code
 

@@ -68,8 +68,23 @@ spec fn Fence.may_stand(self) -> Bool {
     }
 }
 
+// They have no post in the same cell, and they don't make an X between four posts.
 spec fn are_apart(one: Fence, other: Fence) -> Bool {
-  every cell: Cell { not (one.stands_in(cell) and other.stands_in(cell)) }
+  every cell: Cell {
+    not (one.stands_in(cell) and other.stands_in(cell))
+      and not cross_at(one, other, cell)
+      and not cross_at(other, one, cell)
+  }
+}
+
+// One runs down across the cell's south-east corner, and the other runs up across it.
+spec fn cross_at(down: Fence, up: Fence, cell: Cell) -> Bool {
+  column_of(cell) < grid.columns - 1
+    and row_of(cell) < grid.rows - 1
+    and down.stands_in(cell)
+    and down.stands_in(cell + grid.columns + 1)
+    and up.stands_in(cell + grid.columns)
+    and up.stands_in(cell + 1)
 }
 
 fn Fence.is_on_free_ground(self) -> Bool {
@@ -82,7 +97,18 @@ fn Fence.is_on_free_ground(self) -> Bool {
 fn Fence.touches(self, other: Fence) -> Bool {
   claim result == not are_apart(self, other)
 
-  @posts().any(post => other.posts().has(post))
+  @posts().any(post => other.posts().has(post)) or @crosses(other) or other.crosses(self)
+}
+
+// Two slanting fences can pass through each other with no post in the same cell.
+fn Fence.crosses(self, other: Fence) -> Bool {
+  claim result == any cell: Cell { cross_at(self, other, cell) }
+
+  (own, others) = (@posts(), other.posts())
+  own.any(post => {
+    opposite = grid.neighbor(post, :south_east) else return false
+    own.has(opposite) and others.has(opposite - 1) and others.has(post + 1)
+  })
 }
 
 pub type Fences { pub readonly all: List<Fence> }

@@ -50,3 +50,17 @@ test "a fence skips the angles and the places where it has no room" {
   expect fences.turned(0)?.along == :south_west
   expect fences.nudged(0, :north) is none
 }
+
+test "two slanting fences can't cross between their posts, but their ends can meet" {
+  var fences = Fences()
+  expect fences.move(0, Fence { middle: at(20, 5), along: :south_east })
+  for along in [Direction.south_west, :north_east] {
+    allowed = List
+      .filled_by(17, index => 12 + index)
+      .filter(column => { fences.has_room(1, Fence { middle: at(column, 5), along }) })
+
+    expect allowed == [12, 13, 27, 28]
+  }
+
+  expect fences.move(1, Fence { middle: at(21, 5), along: :south_east })
+}
