@@ -43,6 +43,9 @@ score is saved. A reload starts the season again.
 - **The fences always stand where they may.** Each is a line of nine posts, or seven on a slant. All
   of them are on the map, and none is on a building, a doorstep or another fence's post, and no two
   fences cross. A move is refused only if it would break that, and then nothing moves.
+- **The airflow is always that of today's wind and the fences as they stand,** and it's what blows
+  the sand in each tick. Nothing changes the forecast, and each day's wind differs from the last.
+  The shapes of the shelters and the fast lanes are only tested.
 - **No door ever has more than two sleepers, and nobody arrives to find the inn full.**
 - A guest gives no stars exactly when they turned back, and five exactly when they had no grievance.
 

@@ -16,6 +16,8 @@ const lane_width = 3.0
 pub type Airflow { pub readonly toward: Direction, pub readonly speeds: List<F64> }
 
 pub fn Airflow.new(toward: Direction, fences: [Fence]) -> Airflow {
+  claim result.toward == toward
+
   var speeds = List.filled_by(cell_count, cell => behind_walls(cell, toward))
   for fence in fences {
     wake = Wake.new(fence, toward.unit())

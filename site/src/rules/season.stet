@@ -24,6 +24,14 @@ pub type Season {
   rng: Rng,
 }
   claim @sand.walls == grounds.walls
+  claim @tick >= 0 and @forecast.size == day_count
+  // The airflow is always that of today's wind and the fences as they stand.
+  claim identical(
+    @air,
+    Airflow(@forecast[min(@tick / ticks_per_day, day_count - 1)].toward, @fences.all),
+  )
+  // Nothing rewrites the forecast, so it's always right.
+  claim every method { @forecast == old @forecast and @number == old @number }
 
 pub fn Season.new(number: Int) -> Season {
   var rng = random.new(number)
@@ -36,7 +44,9 @@ pub fn Season.new(number: Int) -> Season {
 }
 
 // The last day's weather goes on through the last morning.
-pub fn Season.day(self) -> Int { min(day_of(@tick), day_count - 1) }
+fn weather_day(tick: Int) -> Int { min(day_of(tick), day_count - 1) }
+
+pub fn Season.day(self) -> Int { weather_day(@tick) }
 pub fn Season.weather(self) -> read Weather { @forecast[@day()] }
 pub fn Season.tomorrow(self) -> read Weather { @forecast[min(@day() + 1, day_count - 1)] }
 
@@ -47,6 +57,14 @@ pub fn Season.is_over(self) -> Bool {
 pub fn Season.advance(edit self) {
   // So the sand's total only changes by what `blow_in` and `blow_out` have counted at the edges.
   claim @sand.at_start == old @sand.at_start
+  claim @tick == old @tick + if old @is_over() { 0 } else { 1 }
+  claim @fences == old @fences
+
+  // The sand is blown once in each tick, by that airflow and at today's strength.
+  claim drift.blow.calls.size == @tick - old @tick
+  claim before drift.blow(_, air, tries, _) {
+    identical(air, old @air) and tries == old @weather().strength.tries
+  }
 
   if @is_over() { return }
 
@@ -57,12 +75,15 @@ pub fn Season.advance(edit self) {
   @broom.rest(@tick)
 
   @tick += 1
-  if @weather().toward != @air.toward { @air = Airflow(@weather().toward, @fences.all) }
+  toward = @forecast[weather_day(@tick)].toward
+  if toward != @air.toward { @air = Airflow(toward, @fences.all) }
 }
 
 // Returns false if there's no room for the fence there. Its drift stays where it was.
 pub fn Season.move_fence(edit self, id: FenceId, to: Fence) -> ignorable Bool {
-  claim identical(@sand, old @sand)
+  claim result == old @fences.has_room(id, to)
+  claim @fences.all == if result { (old @fences.all).with_item_at(id, to) } else { old @fences.all }
+  claim identical(@sand, old @sand) and @tick == old @tick
 
   if not @fences.move(id, to) { return false }
   @air = Airflow(@air.toward, @fences.all)

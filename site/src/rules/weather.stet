@@ -27,7 +27,8 @@ pub fn Weather.label(self) -> Text { "{@strength.label} from the {@toward.opposi
 
 // The first wind is always from the west, and after that it swings round at each dawn.
 pub fn forecast(edit rng: Rng) -> List<Weather> {
-  claim result.size == day_count
+  claim result.size == day_count and result[0].toward == :east
+  claim every day in 1..day_count { result[day].toward != result[day - 1].toward }
 
   var days = List<Weather>(), toward = Direction.east
   for day in 0..day_count {
