@@ -32,14 +32,15 @@ score is saved. A reload starts the season again.
 
 - **Sand is never made or lost.** It's in whole slabs, and the total is always what the season began
   with, plus those that blew in, less those that blew out. A slab can only blow in or out at an edge
-  cell. Sweeping leaves the total as it was.
+  cell, and only comes in on the side that the wind does. Sweeping leaves the total as it was.
 - **No slope is ever too steep.** After every slab that moves, by wind or by broom, no open cell is
   more than 2 slabs above one beside it, or 3 above one at its corner. No sand is inside a building.
 - **Each step that a guest takes is the first of an easiest passable route** to what they want next,
-  out of all the routes there are. What one step costs is only tested.
+  out of all the routes there are. A step costs 3 on paving or 5 off it, and 2 more for each slab,
+  and a diagonal one costs 1.4 times that. Which cells are paved is only tested.
 - **A guest only turns back when there's no route** to any door that has a free bed. A cell is
-  impassable exactly when it has a building, a fence post or more than 3 slabs of sand. The rule against
-  cutting diagonally past such a cell is only tested.
+  impassable exactly when it has a building, a fence post or more than 3 slabs of sand. Nothing else
+  stops a step but the map's edge, or cutting diagonally past such a cell.
 - **The fences always stand where they may.** Each is a line of nine posts, or seven on a slant. All
   of them are on the map, and none is on a building, a doorstep or another fence's post, and no two
   fences cross. A move is refused only if it would break that, and then nothing moves.
@@ -53,8 +54,8 @@ The proofs are about calls that finish. That a route search and a season do fini
 
 ### Only tested
 
-- The wind carries piles along as dunes, and fences gather and scour sand. Sand only comes in on the
-  side that the wind does. A slab slides only as far as it needs to.
+- The wind carries piles along as dunes, and fences gather and scour sand. A slab slides only as far
+  as it needs to.
 - Fences matter more than the broom. In three whole seasons, a simple keeper who only moves fences
   wins over 70% of the stars, and an idle one under 55%. One who only sweeps gains less than half as
   much as the first.

@@ -16,6 +16,7 @@ const longest_shadow = 8
 // Gives the wind a number of tries at picking up a slab.
 pub fn blow(edit sand: Sand, air: Airflow, tries: Int, edit rng: Rng) {
   claim sand.walls == old sand.walls and sand.blown_in == old sand.blown_in
+  claim sand.at_start == old sand.at_start and sand.blown_out >= old sand.blown_out
 
   for _ in 0..tries {
     cell: Cell = rng.below(cell_count)

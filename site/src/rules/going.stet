@@ -14,10 +14,17 @@ pub fn cover_of(depth: Int) -> Cover {
 }
 
 pub fn terrain_of(sand: Sand, fence_posts: [Cell]) -> Terrain {
-  // Only a wall, a fence or deep sand ever stops a guest, and each of those always does.
+  // Only a wall, a fence or more than 3 slabs ever stops a guest, and each of those always does.
   claim every cell: Cell {
     (result.going[cell] is none)
-      == (sand.walls[cell] or sand.depths[cell] > deepest_wade or fence_posts.has(cell))
+      == (sand.walls[cell] or sand.depths[cell] > 3 or fence_posts.has(cell))
+  }
+
+  // Paving is easier than open ground, and each slab makes either harder.
+  claim every cell: Cell {
+    if result.going[cell] is some(going) {
+      going == 2 * sand.depths[cell] + if grounds.paved[cell] { 3 } else { 5 }
+    }
   }
 
   var going = List.filled_by(cell_count, cell => going_at(sand, cell))

@@ -44,6 +44,22 @@ pub fn cell_at(column: Int, row: Int) -> Cell? {
 }
 
 pub fn neighbor(cell: Cell, direction: Direction) -> Cell? {
+  // The rules about slopes and routes rest on this, so it doesn't lean on the table's columns.
+  spec column = cell % columns + match direction {
+    :north_east | :east | :south_east => 1
+    :north_west | :west | :south_west => -1
+    :north | :south => 0
+  }
+
+  spec row = cell / columns + match direction {
+    :south_west | :south | :south_east => 1
+    :north_west | :north | :north_east => -1
+    :east | :west => 0
+  }
+
+  claim (result is none) == not (0 <= column < columns and 0 <= row < rows)
+  claim if result is some(other) { other == row * columns + column }
+
   cell_at(column_of(cell) + direction.dx, row_of(cell) + direction.dy)
 }
 

@@ -10,10 +10,22 @@ pub data Terrain { going: List<Going?> } where going.size == cell_count
 
 pub data Step { to: Cell, effort: Int }
 
+// Only the map's edge, an impassable cell or the corner of one stops a step, and each always does.
+spec fn Terrain.is_blocked(self, from: Cell, direction: Direction) -> Bool {
+  to = neighbor(from, direction) else return true
+  corners = [from + direction.dx, to - direction.dx]
+  @going[to] is none or (direction.is_diagonal() and any cell in corners { @going[cell] is none })
+}
+
 // Where one step leads and what it takes, or none if it can't be taken.
 pub fn Terrain.step(self, from: Cell, direction: Direction) -> Step? {
   claim if result is some(step) {
     neighbor(from, direction) == some(step.to) and @going[step.to] is not none and step.effort > 0
+  }
+
+  claim (result is none) == @is_blocked(from, direction)
+  claim if result is some(step) and @going[step.to] is some(going) {
+    step.effort == going * if direction is :north | :east | :south | :west { 10 } else { 14 }
   }
 
   to = try neighbor(from, direction)

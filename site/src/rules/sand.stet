@@ -19,7 +19,8 @@ fn steepest(direction: Direction) -> Int {
   if direction.is_diagonal() { 3 } else { 2 }
 }
 
-// No depth is negative, no sand is inside a wall, and no slope is too steep.
+// No depth is negative, no sand is inside a wall, and no slope is too steep. The limits are written
+// out again here, so that a slip in `steepest` can't loosen the rule too.
 spec fn is_at_rest(depths: [Int], walls: [Bool]) -> Bool {
   depths.size == cell_count
     and walls.size == cell_count
@@ -27,7 +28,8 @@ spec fn is_at_rest(depths: [Int], walls: [Bool]) -> Bool {
     and (every cell: Cell {
       every direction: Direction {
         if neighbor(cell, direction) is some(other) and not walls[cell] and not walls[other] {
-          (depths[cell] - depths[other]).abs() <= steepest(direction)
+          (depths[cell] - depths[other]).abs()
+            <= if direction is :north | :east | :south | :west { 2 } else { 3 }
         }
       }
     })

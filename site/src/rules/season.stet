@@ -30,10 +30,18 @@ pub type Season {
     @air,
     Airflow(@forecast[min(@tick / ticks_per_day, day_count - 1)].toward, @fences.all),
   )
+  // So the sand's total only changes by what `blow_in` and `blow_out` have counted at the edges.
+  claim every method {
+    @sand.at_start == old @sand.at_start
+      and @sand.blown_in >= old @sand.blown_in
+      and @sand.blown_out >= old @sand.blown_out
+  }
   // Nothing rewrites the forecast, so it's always right.
   claim every method { @forecast == old @forecast and @number == old @number }
 
 pub fn Season.new(number: Int) -> Season {
+  claim result.tick == 0 and result.sand.blown_in == 0 and result.sand.blown_out == 0
+
   var rng = random.new(number)
   forecast = weather.forecast(edit rng)
   sand = Sand(grounds.walls, weather.first_slabs(edit rng))
@@ -55,8 +63,6 @@ pub fn Season.is_over(self) -> Bool {
 }
 
 pub fn Season.advance(edit self) {
-  // So the sand's total only changes by what `blow_in` and `blow_out` have counted at the edges.
-  claim @sand.at_start == old @sand.at_start
   claim @tick == old @tick + if old @is_over() { 0 } else { 1 }
   claim @fences == old @fences
 
@@ -65,6 +71,9 @@ pub fn Season.advance(edit self) {
   claim before drift.blow(_, air, tries, _) {
     identical(air, old @air) and tries == old @weather().strength.tries
   }
+
+  // Sand only comes in on the side that the wind does.
+  claim before Sand.blow_in(_, cell) { grid.neighbor(cell, (old @air.toward).opposite()) is none }
 
   if @is_over() { return }
 
@@ -92,5 +101,8 @@ pub fn Season.move_fence(edit self, id: FenceId, to: Fence) -> ignorable Bool {
 
 // Returns where the slab was thrown, or none if nothing was swept.
 pub fn Season.sweep(edit self, at: Cell, toward: Direction) -> ignorable Cell? {
+  claim @sand.depths.sum() == (old @sand.depths).sum()
+  claim identical(self, Season { ..old self, sand: @sand, broom: @broom })
+
   @broom.sweep(edit @sand, at, toward)
 }

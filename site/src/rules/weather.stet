@@ -48,7 +48,7 @@ fn incoming_dune(toward: Direction, edit rng: Rng) -> Incoming {
 }
 
 fn upwind_edge(cell: Cell, toward: Direction) -> Cell {
-  claim is_edge(result)
+  claim is_edge(result) and neighbor(result, toward.opposite()) is none
 
   var at = cell
   while neighbor(at, toward.opposite()) is some(upwind) { at = upwind }
@@ -57,7 +57,7 @@ fn upwind_edge(cell: Cell, toward: Direction) -> Cell {
 
 // Where slabs enter in one tick of this day.
 pub fn Weather.inflow(self, since_dawn: Int, edit rng: Rng) -> List<Cell> {
-  claim every cell in result { is_edge(cell) }
+  claim every cell in result { is_edge(cell) and neighbor(cell, @toward.opposite()) is none }
 
   var cells = List<Cell>()
   for _ in 0..@strength.haze { cells.push(upwind_edge(rng.below(grid.cell_count), @toward)) }
