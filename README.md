@@ -36,9 +36,13 @@ score is saved. A reload starts the season again.
 - **No slope is ever too steep.** After every slab that moves, by wind or by broom, no open cell is
   more than 2 slabs above one beside it, or 3 above one at its corner. No sand is inside a building.
 - **Each step that a guest takes is the first of an easiest passable route** to what they want next,
-  out of all the routes there are. A step costs 3 on paving or 5 off it, and 2 more for each slab,
-  and a diagonal one costs 1.4 times that. Which cells are paved is only tested.
-- **A guest only turns back when there's no route** to any door that has a free bed. A cell is
+  out of all the routes there are. That's a door with a free bed, then the well, and then either end
+  of the road. It's proved of each tick of the season, on its own sand and the player's fences. A step
+  costs 3 on paving or 5 off it, and 2 more for each slab, and a diagonal one costs 1.4 times that.
+  Which cells are paved is only tested.
+- **A guest only turns back when there's no route** to any door that has a free bed. They
+  only go without water, or leave the map early, when there's no route to the well or the road's
+  end. The guest book gets each stay as it was. A cell is
   impassable exactly when it has a building, a fence post or more than 3 slabs of sand. Nothing else
   stops a step but the map's edge, or cutting diagonally past such a cell.
 - **The fences always stand where they may.** Each is a line of nine posts, or seven on a slant. All

@@ -1,4 +1,5 @@
 // One guest's visit: along the road to a door, to bed, to the well in the morning, and away.
+import ./conduct { is_fair_turn, wants }
 import ./going { Cover }
 import ./grid { Cell, Direction }
 import ./grounds { Door, Gate }
@@ -68,6 +69,7 @@ pub fn Guest.is_outside(self) -> Bool { @stage is :arriving | :fetching_water | 
 
 // Any one of these cells would do for what the guest wants next.
 pub fn Guest.goals(self, free_doors: [Door]) -> List<Cell> {
+  claim result == wants(@stage, free_doors)
   claim if @stage == :arriving {
     every door in free_doors { result.has(door.step) }
   }

@@ -1,6 +1,9 @@
 // Everyone who comes in a season: who is expected, who is here, and who has left.
 import random { Rng }
 import ./calendar { tick_at }
+import ./conduct {
+  doors_with_room, is_fair_farewell, is_fair_round, is_fair_tick, is_fair_turn, is_fair_welcome,
+}
 import ./fences { Fences }
 import ./going { terrain_of }
 import ./grounds { Door, Gate, beds_per_door }
@@ -60,14 +63,18 @@ pub fn Register.beds_taken(self) -> List<Door> {
 pub fn Register.has_seen_everyone_off(self) -> Bool { @expected.is_empty() and @guests.is_empty() }
 
 pub fn Register.advance(edit self, sand: Sand, fences: Fences, tick: Int) {
+  claim is_fair_tick(old self, self, terrain_of(sand, fences.posts()))
+
   @admit(sand, fences, tick)
-  for index in 0..@guests.size { @let_act(index, sand, fences, tick) }
+  @let_all_act(sand, fences, tick)
   @see_off(tick)
 }
 
 // If the last night's guests still have every bed, the next one is held up on the road. That way
 // only sand and fences can turn someone back.
 fn Register.admit(edit self, sand: Sand, fences: Fences, tick: Int) {
+  claim is_fair_welcome(old @guests, @guests) and @departures == old @departures
+
   next = @expected.first() else return
   if next.due > tick or @guests.count(guest => needs_bed(guest)) >= bed_count { return }
   start = way_in(next.gate, terrain_of(sand, fences.posts()), @free_doors())
@@ -75,9 +82,40 @@ fn Register.admit(edit self, sand: Sand, fences: Fences, tick: Int) {
   _ = @expected.remove(0)
 }
 
+fn Register.let_all_act(edit self, sand: Sand, fences: Fences, tick: Int) {
+  spec terrain = terrain_of(sand, fences.posts())
+  claim is_fair_round(old @guests, @guests, terrain)
+  claim identical(self, Register { ..old self, guests: @guests })
+
+  for index in 0..@guests.size {
+    invariant @guests.size == old @guests.size and @guests[index..] == (old @guests)[index..]
+    invariant every done in 0..index {
+      is_fair_turn(
+        (old @guests)[done],
+        @guests[done],
+        terrain,
+        doors_with_room(@guests[..done] + (old @guests)[done..]),
+      )
+    }
+
+    @let_act(index, sand, fences, tick)
+  }
+}
+
 fn Register.let_act(edit self, index: Int, sand: Sand, fences: Fences, tick: Int) {
   require 0 <= index < @guests.size
   spec before = (old @guests)[index]
+
+  claim is_fair_turn(
+    before,
+    @guests[index],
+    terrain_of(sand, fences.posts()),
+    doors_with_room(old @guests),
+  )
+  claim identical(self, Register {
+    ..old self,
+    guests: (old @guests).with_item_at(index, @guests[index]),
+  })
 
   // A guest only turns back if this very sand and these fences keep them from every free bed.
   claim if @guests[index].stay.has_turned_back != before.stay.has_turned_back {
@@ -93,6 +131,7 @@ fn Register.let_act(edit self, index: Int, sand: Sand, fences: Fences, tick: Int
 }
 
 fn Register.free_doors(self) -> List<Door> {
+  claim result == doors_with_room(@guests)
   claim every door: Door {
     result.has(door) == (sleepers(@guests, door) < beds_per_door)
   }
@@ -105,6 +144,8 @@ fn Register.free_doors(self) -> List<Door> {
 }
 
 fn Register.see_off(edit self, tick: Int) {
+  claim is_fair_farewell(old @guests, old @departures, self)
+
   index = @guests.find_where(guest => guest.stage == :gone) else return
   guest = @guests.remove(index)
   @departures.push(Departure { id: guest.id, tick, stay: guest.stay })

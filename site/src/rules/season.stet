@@ -4,8 +4,10 @@ import random { Rng }
 import ./airflow { Airflow }
 import ./broom { Broom }
 import ./calendar { day_count, day_of, ticks_per_day }
+import ./conduct { is_fair_tick }
 import ./drift
 import ./fences { Fence, FenceId, Fences }
+import ./going { terrain_of }
 import ./grid { Cell, Direction }
 import ./grounds
 import ./register { Register }
@@ -36,6 +38,7 @@ pub type Season {
       and @sand.blown_in >= old @sand.blown_in
       and @sand.blown_out >= old @sand.blown_out
   }
+  claim every method except [advance] { @register == old @register and @tick == old @tick }
   // Nothing rewrites the forecast, so it's always right.
   claim every method { @forecast == old @forecast and @number == old @number }
 
@@ -65,6 +68,9 @@ pub fn Season.is_over(self) -> Bool {
 pub fn Season.advance(edit self) {
   claim @tick == old @tick + if old @is_over() { 0 } else { 1 }
   claim @fences == old @fences
+
+  // The guests keep their rules on the sand as this tick leaves it, among the player's fences.
+  claim old @is_over() or is_fair_tick(old @register, @register, terrain_of(@sand, @fences.posts()))
 
   // The sand is blown once in each tick, by that airflow and at today's strength.
   claim drift.blow.calls.size == @tick - old @tick

@@ -27,3 +27,18 @@ test "the innkeeper gets their strength back as the season goes on" {
   for _ in 0..12 { season.sweep(at(9, 7), :east) }
   expect season.broom.strength == 18 and after(season, 60).broom.strength == 28
 }
+
+test "a guest walks round a fence that the player has put across the road" {
+  var season = Season(1)
+  fence = Fence { middle: at(6, 31), along: :south }
+  expect season.move_fence(1, fence)
+
+  var trail = List<Cell>()
+  while season.register.guests.first()?.stay.door is none {
+    season.advance()
+    if season.register.guests.first() is some(guest) { trail.push(guest.from) }
+  }
+
+  expect trail[0] == at(0, 31) and season.register.guests[0].id == 0
+  expect trail.all(cell => not fence.posts().has(cell))
+}

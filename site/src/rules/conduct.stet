@@ -1,0 +1,111 @@
+// What guests may do in one tick. There's no code here, only the rules that `Season.advance` is
+// proved to keep. Their numbers are written out, so that a slip in the code can't change them too.
+import ./grid { Cell }
+import ./grounds { Door, Gate }
+import ./guest { Guest, Stage, Stay }
+import ./register { Departure, Register }
+import ./route { Terrain, is_cut_off, is_easiest }
+
+// Someone may come, then each guest has a turn, and then someone who has gone may sign the book.
+pub spec fn is_fair_tick(was: Register, now: Register, terrain: Terrain) -> Bool {
+  any present: List<Guest> {
+    any moved: List<Guest> {
+      is_fair_welcome(was.guests, present)
+        and is_fair_round(present, moved, terrain)
+        and is_fair_farewell(moved, was.departures, now)
+    }
+  }
+}
+
+pub spec fn is_fair_welcome(was: [Guest], now: [Guest]) -> Bool {
+  newcomer = now.last() else return was.is_empty()
+  now == was
+    or (now == was + [newcomer]
+      and newcomer.stage == :arriving
+      and newcomer.stay == Stay {}
+      and newcomer.ticks_stuck == 0)
+}
+
+// Guests take their turns in order, so each finds the beds as the earlier ones have left them.
+pub spec fn is_fair_round(was: [Guest], now: [Guest], terrain: Terrain) -> Bool {
+  now.size == was.size and every index in 0..was.size {
+    is_fair_turn(was[index], now[index], terrain, doors_with_room(now[..index] + was[index..]))
+  }
+}
+
+// Only someone who has gone is taken off the register, and the book gets their stay as it was.
+pub spec fn is_fair_farewell(guests: [Guest], book: [Departure], now: Register) -> Bool {
+  (now.guests == guests and now.departures == book) or any index, leaver in guests {
+    leaver.stage == :gone
+      and now.guests == guests[..index] + guests[index + 1..]
+      and now.departures.last() is some(entry)
+      and now.departures == book + [entry]
+      and entry.id == leaver.id
+      and entry.stay == leaver.stay
+  }
+}
+
+pub spec fn doors_with_room(guests: [Guest]) -> [Door] {
+  Door.all.filter(door => guests.count(guest => guest.stage == :asleep(door)) < 2)
+}
+
+// Any one of these cells would do for a guest at that stage.
+pub spec fn wants(stage: Stage, free_doors: [Door]) -> [Cell] {
+  match stage {
+    :arriving => free_doors.map(door => door.step)
+    :fetching_water => [grounds.well_step]
+    :leaving => [Gate.west.cell, Gate.east.cell]
+    :asleep(_) | :gone => []
+  }
+}
+
+pub spec fn is_fair_turn(was: Guest, now: Guest, terrain: Terrain, free_doors: [Door]) -> Bool {
+  opaque
+
+  goals = wants(was.stage, free_doors)
+  now.id == was.id
+    and walks_well(was, now, terrain, goals)
+    and waits_well(was, now, terrain, goals)
+    and moves_on_well(was, now, terrain, free_doors)
+}
+
+// Each step is the first of an easiest passable route. Someone who has finished their last step and
+// has a way to go takes it, unless they're already there.
+spec fn walks_well(was: Guest, now: Guest, terrain: Terrain, goals: [Cell]) -> Bool {
+  if now.at != was.at {
+    is_easiest(terrain, was.at, goals, now.route)
+      and now.route.size > 0
+      and terrain.step(was.at, now.route[0])?.to == now.at
+      and now.stage == was.stage
+  } else {
+    was.effort_left > guest.pace or is_cut_off(terrain, was.at, goals) or now.stage != was.stage
+  }
+}
+
+// Patience only runs down while there's no way to go, and it's restored by a step.
+spec fn waits_well(was: Guest, now: Guest, terrain: Terrain, goals: [Cell]) -> Bool {
+  (now.ticks_stuck <= was.ticks_stuck or now.ticks_stuck == 0 or is_cut_off(terrain, was.at, goals))
+    and (now.at == was.at or now.ticks_stuck == 0)
+}
+
+// A guest goes on to the next thing only by getting what they wanted, or by having no route to it
+// once their patience has run out. Their stay records which it was.
+spec fn moves_on_well(was: Guest, now: Guest, terrain: Terrain, free_doors: [Door]) -> Bool {
+  goals = wants(was.stage, free_doors)
+  is_there = goals.has(was.at)
+  gives_up = is_cut_off(terrain, was.at, goals) and was.ticks_stuck >= 60
+  turns_back = was.stage == :arriving and now.stage == :leaving
+  drinks = was.stage == :fetching_water and now.stage == :leaving and is_there
+
+  is_allowed = match (was.stage, now.stage) {
+    (:arriving, :asleep(door)) => free_doors.has(door) and was.at == door.step
+    (:arriving, :leaving) => gives_up
+    (:asleep(_), :fetching_water) => true
+    (:fetching_water, :leaving) | (:leaving, :gone) => is_there or gives_up
+    else => now.stage == was.stage
+  }
+
+  is_allowed
+    and now.stay.has_turned_back == (was.stay.has_turned_back or turns_back)
+    and now.stay.has_had_water == (was.stay.has_had_water or drinks)
+}
