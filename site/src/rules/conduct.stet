@@ -1,6 +1,6 @@
 // What guests may do in one tick. There's no code here, only the rules that `Season.advance` is
 // proved to keep. Their numbers are written out, so that a slip in the code can't change them too.
-import ./grid { Cell }
+import ./grid { Cell, column_of, row_of }
 import ./grounds { Door, Gate }
 import ./guest { Guest, Stage, Stay }
 import ./register { Departure, Register }
@@ -10,21 +10,45 @@ import ./route { Terrain, is_cut_off, is_easiest }
 pub spec fn is_fair_tick(was: Register, now: Register, terrain: Terrain) -> Bool {
   any present: List<Guest> {
     any moved: List<Guest> {
-      is_fair_welcome(was.guests, present)
+      is_fair_welcome(was.guests, present, terrain)
         and is_fair_round(present, moved, terrain)
         and is_fair_farewell(moved, was.departures, now)
     }
   }
 }
 
-pub spec fn is_fair_welcome(was: [Guest], now: [Guest]) -> Bool {
+pub spec fn is_fair_welcome(was: [Guest], now: [Guest], terrain: Terrain) -> Bool {
   newcomer = now.last() else return was.is_empty()
   now == was
     or (now == was + [newcomer]
       and newcomer.stage == :arriving
       and newcomer.stay == Stay {}
-      and newcomer.ticks_stuck == 0)
+      and newcomer.ticks_stuck == 0
+      and any gate: Gate {
+        is_fair_entry(newcomer.at, gate, terrain, doors_with_room(was))
+      })
 }
+
+// A guest enters at the nearest cell that has a way in, up to 12 along the edge from the road's
+// end. If none has, they wait at the road's end.
+pub spec fn is_fair_entry(start: Cell, gate: Gate, terrain: Terrain, free_doors: [Door]) -> Bool {
+  if is_entrance(start, gate, terrain, free_doors) {
+    every cell: Cell {
+      if is_entrance(cell, gate, terrain, free_doors) { detour(start, gate) <= detour(cell, gate) }
+    }
+  } else {
+    start == gate.cell and every cell: Cell { not is_entrance(cell, gate, terrain, free_doors) }
+  }
+}
+
+pub spec fn is_entrance(cell: Cell, gate: Gate, terrain: Terrain, free_doors: [Door]) -> Bool {
+  column_of(cell) == column_of(gate.cell)
+    and detour(cell, gate) <= 12
+    and terrain.going[cell] is not none
+    and not is_cut_off(terrain, cell, wants(:arriving, free_doors))
+}
+
+pub spec fn detour(cell: Cell, gate: Gate) -> Int { (row_of(cell) - row_of(gate.cell)).abs() }
 
 // Guests take their turns in order, so each finds the beds as the earlier ones have left them.
 pub spec fn is_fair_round(was: [Guest], now: [Guest], terrain: Terrain) -> Bool {

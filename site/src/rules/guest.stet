@@ -1,5 +1,5 @@
 // One guest's visit: along the road to a door, to bed, to the well in the morning, and away.
-import ./conduct { is_fair_turn, wants }
+import ./conduct { is_entrance, is_fair_entry, wants }
 import ./going { Cover }
 import ./grid { Cell, Direction }
 import ./grounds { Door, Gate }
@@ -16,6 +16,9 @@ pub const patience = 60
 const pause = 3
 
 const shortest_sleep = 40
+
+// Someone whose road is blocked at its end comes this many cells along the edge, at most.
+const longest_detour = 12
 
 pub type Stage = arriving | asleep(Door) | fetching_water | leaving | gone
 
@@ -48,17 +51,33 @@ pub data Guest {
 
 pub fn Guest.new(id: Int, at: Cell, wakes_at: Int) -> Guest { Guest { id, wakes_at, from: at, at } }
 
-// A traveler can see from far off that the road's end is blocked, and comes round to a nearby
+// A traveler can see from far off that the road's end is blocked, and comes round to the nearest
 // place on that edge from which there's a way in.
 pub fn way_in(gate: Gate, terrain: Terrain, free_doors: [Door]) -> Cell {
+  claim is_fair_entry(result, gate, terrain, free_doors)
+
   steps = free_doors.map(door => door.step)
-  for detour in 0..=12 by 3 {
+  for detour in 0..longest_detour + 1 {
+    // No nearer cell has a way in.
+    invariant every cell: Cell {
+      if is_entrance(cell, gate, terrain, free_doors) { conduct.detour(cell, gate) >= detour }
+    }
+
     for side in [-1, 1] {
       cell = grid.cell_at(grid.column_of(gate.cell), grid.row_of(gate.cell) + detour * side)
         else continue
-      if terrain.going[cell] is not none and easiest_route(terrain, cell, steps) is not none {
-        return cell
+      if terrain.going[cell] is none { continue }
+
+      // One search does for a whole gap, since a way in from here would be one from the cell
+      // before.
+      before = cell - side * grid.columns
+      if detour > 0 and terrain.going[before] is not none {
+        spec way: Direction = if side < 0 { :north } else { :south }
+        proof route.no_step_finds_a_way(terrain, before, way, steps)
+        continue
       }
+
+      if easiest_route(terrain, cell, steps) is not none { return cell }
     }
   }
 

@@ -100,3 +100,20 @@ test "a traveler comes round a dune that has buried the road's end" {
   expect grid.column_of(start) == 0 and dune.depths[start] <= 3
   expect 3 <= (grid.row_of(start) - 31).abs() <= 6
 }
+
+// Blocks the whole of the west edge, but for these rows.
+fn entry_row(open_rows: [Int]) -> Int {
+  blocked = List.filled_by(40, row => row).filter(row => not open_rows.has(row))
+  grid.row_of(way_in(:west, terrain_of(bare, blocked.map(row => at(0, row))), Door.all))
+}
+
+test "a traveler finds any gap up to 12 cells from the road's end, and takes the nearest" {
+  for row in 19..40 { expect entry_row([row]) == row }
+  expect entry_row([18]) == 31
+  expect entry_row([25, 36]) == 36 and entry_row([27, 37]) == 27
+}
+
+test "a traveler passes over a gap that leads nowhere" {
+  pen = [at(0, 30), at(1, 31), at(0, 32)]
+  expect way_in(:west, terrain_of(bare, pen + [at(0, 29)]), Door.all) == at(0, 33)
+}

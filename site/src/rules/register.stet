@@ -73,7 +73,8 @@ pub fn Register.advance(edit self, sand: Sand, fences: Fences, tick: Int) {
 // If the last night's guests still have every bed, the next one is held up on the road. That way
 // only sand and fences can turn someone back.
 fn Register.admit(edit self, sand: Sand, fences: Fences, tick: Int) {
-  claim is_fair_welcome(old @guests, @guests) and @departures == old @departures
+  claim is_fair_welcome(old @guests, @guests, terrain_of(sand, fences.posts()))
+  claim @departures == old @departures
 
   next = @expected.first() else return
   if next.due > tick or @guests.count(guest => needs_bed(guest)) >= bed_count { return }

@@ -50,9 +50,12 @@ pub spec fn walk(terrain: Terrain, start: Cell, route: [Direction]) -> Walk? {
   Walk { end: step.to, effort: before.effort + step.effort }
 }
 
+// Unlike a list that code holds, this has no longest length, so a step can always be added to it.
+pub spec data Route { steps: List<Direction> }
+
 pub spec fn is_cut_off(terrain: Terrain, start: Cell, goals: [Cell]) -> Bool {
-  every route: List<Direction> {
-    if walk(terrain, start, route) is some(other) { not goals.has(other.end) }
+  every route: Route {
+    if walk(terrain, start, route.steps) is some(other) { not goals.has(other.end) }
   }
 }
 
@@ -72,9 +75,17 @@ pub fn easiest_route(terrain: Terrain, start: Cell, goals: [Cell]) -> List<Direc
     none => is_cut_off(terrain, start, goals)
   }
 
+  claim if result is not none { not is_cut_off(terrain, start, goals) } by {
+    reaching_is_not_cut_off(terrain, start, goals, Route { steps: result else [] })
+  }
+
   marks = survey(terrain, start)
   prove every route: List<Direction> { is_no_easier(terrain, start, marks, route) } by {
     no_route_beats_the_marks(terrain, start, marks, route)
+  }
+
+  prove every route: Route { is_no_easier(terrain, start, marks, route.steps) } by {
+    no_route_beats_the_marks(terrain, start, marks, route.steps)
   }
 
   retrace(terrain, start, marks, try easiest_goal(marks, goals))
@@ -216,5 +227,36 @@ proof fn no_route_beats_the_marks(
 
   if route.size > 0 {
     no_route_beats_the_marks(terrain, start, marks, route[..route.size - 1])
+  }
+}
+
+pub proof fn no_step_finds_a_way(terrain: Terrain, start: Cell, way: Direction, goals: [Cell]) {
+  require is_cut_off(terrain, start, goals)
+
+  claim if terrain.step(start, way) is some(step) { is_cut_off(terrain, step.to, goals) }
+
+  if terrain.step(start, way) is some(step) {
+    prove every route: Route {
+      if walk(terrain, step.to, route.steps) is some(found) { not goals.has(found.end) }
+    } by {
+      a_step_can_go_first(terrain, start, way, route.steps)
+      reaching_is_not_cut_off(terrain, start, goals, Route { steps: [way] + route.steps })
+    }
+  }
+}
+
+proof fn reaching_is_not_cut_off(terrain: Terrain, start: Cell, goals: [Cell], route: Route) {
+  claim if walk(terrain, start, route.steps) is some(found) and goals.has(found.end) {
+    not is_cut_off(terrain, start, goals)
+  }
+}
+
+proof fn a_step_can_go_first(terrain: Terrain, start: Cell, way: Direction, route: [Direction]) {
+  claim if terrain.step(start, way) is some(step) {
+    walk(terrain, start, [way] + route)?.end == walk(terrain, step.to, route)?.end
+  }
+
+  if route.size > 0 {
+    a_step_can_go_first(terrain, start, way, route[..route.size - 1])
   }
 }
