@@ -54,6 +54,7 @@ score is saved. A reload starts the season again.
   the sand in each tick. Nothing changes the forecast, and each day's wind differs from the last.
   The shapes of the shelters and the fast lanes are only tested.
 - **No door ever has more than two sleepers, and nobody arrives to find the inn full.**
+- **Nobody is lost.** The season ends exactly when its seven days are up and the book has 33 entries.
 - A guest gives no stars exactly when they turned back, and five exactly when they had no grievance.
 
 The proofs are about calls that finish. That a route search and a season do finish is only tested.

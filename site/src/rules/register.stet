@@ -26,8 +26,10 @@ pub type Register {
   pub readonly departures: List<Departure> = [],
 }
   // No bed is shared, and there's a bed for everyone who is on their way in.
-  claim every door: Door { sleepers(@guests, door) <= beds_per_door }
+  claim every door: Door { sleepers(@guests, door) <= 2 }
   claim @guests.count(guest => needs_bed(guest)) <= bed_count
+  // Nobody is lost, and nobody is counted twice.
+  claim @expected.size + @guests.size + @departures.size == 33
 
 fn sleepers(guests: [Guest], door: Door) -> Int {
   guests.count(guest => guest.stage == :asleep(door))
@@ -39,6 +41,8 @@ fn needs_bed(guest: Guest) -> Bool { guest.stage is :arriving | :asleep(_) }
 pub fn Register.new(edit rng: Rng) -> Register {
   var expected = List<Booking>()
   for day, count in guests_each_day {
+    invariant expected.size == guests_each_day[..day].sum()
+
     gap = 7 * calendar.ticks_per_hour / count
     for place in 0..count {
       expected.push(Booking {

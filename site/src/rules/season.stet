@@ -62,6 +62,9 @@ pub fn Season.weather(self) -> read Weather { @forecast[@day()] }
 pub fn Season.tomorrow(self) -> read Weather { @forecast[min(@day() + 1, day_count - 1)] }
 
 pub fn Season.is_over(self) -> Bool {
+  // The season doesn't end until its seven days are up and all 33 guests are in the book.
+  claim result == (@tick >= 7 * ticks_per_day and @register.departures.size == 33)
+
   day_of(@tick) >= day_count and @register.has_seen_everyone_off()
 }
 
