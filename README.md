@@ -67,6 +67,7 @@ The proofs are about calls that finish. That a route search and a season do fini
   wins over 70% of the stars, and an idle one under 55%. One who only sweeps gains less than half as
   much as the first.
 - The guests' timetable, their grievances and their remarks.
+- A worse season leaves the best score in place, and a better one replaces it.
 - All of the page. Its tests drag, sweep and play a whole season in Chromium, and compare the figures
   and some of the canvas's pixels with the rules' own answers.
 

@@ -1,4 +1,4 @@
-import test_tabs { css, wait }
+import test_tabs { BrowserTab, css, wait }
 import ../playing { clock, color_of_cell, open_season, point_at_cell, season_after }
 import ../rules/guest_book { name_of, stars_for }
 
@@ -58,4 +58,35 @@ test "a whole season ends with its totals, its guest book and a time-lapse" {
   tab.click("Open the inn")
   expect tab.is_visible("No remarks yet. Guests sign as they leave.")
   expect tab.attribute("Hurry", "aria-pressed") == "false"
+}
+
+// Leaves the inn to itself for the rest of the season.
+fn hurry_to_the_end(tab: BrowserTab) {
+  tab.click("Open the inn")
+  tab.click("Hurry")
+  wait(110s)
+  while not tab.is_visible("New season") { wait(1s) }
+}
+
+fn most_stars_yet(tab: BrowserTab) -> Text { tab.texts(css("dd"))[2] }
+
+test "a worse season leaves the best score in place" {
+  set_time_limit(5m)
+  tab = open_season(7)
+  tab.store(:local, "best-stars", "150")
+  tab.reload()
+  tab.set_frame_rate(4)
+  hurry_to_the_end(tab)
+  expect tab.texts(css("hgroup h2")) == ["“Bring your own shovel”"]
+  expect tab.stored(:local, "best-stars") == "150" and most_stars_yet(tab) == "150"
+}
+
+test "a better season replaces the best score, even one that another tab has saved meanwhile" {
+  set_time_limit(5m)
+  tab = open_season(7)
+  tab.store(:local, "best-stars", "20")
+  hurry_to_the_end(tab)
+  best = most_stars_yet(tab)
+  expect tab.texts(css("hgroup p")) == ["Season 7: {best} stars of 165"]
+  expect tab.stored(:local, "best-stars") == best and best != "20"
 }
