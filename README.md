@@ -11,6 +11,9 @@ It's written in Stet, whose pages are experimental. It has only been tried in Ch
     stet test           # runs the tests, which need Node 22.15 or later, and Chromium
     stet release        # writes the site to site/dist
 
+After a change to the rules, also run `stet test slow/balance.tests --optimized`, which checks the
+figures below for the game's balance in about two minutes.
+
 ## Playing
 
 - **Drag a fence** to move it, and **click it** to turn it. Sand drops in the blue shelter behind it,
@@ -63,9 +66,12 @@ The proofs are about calls that finish. That a route search and a season do fini
 
 - The wind carries piles along as dunes, and fences gather and scour sand. A slab slides only as far
   as it needs to.
-- Fences matter more than the broom. In three whole seasons, a simple keeper who only moves fences
-  wins over 70% of the stars, and an idle one under 55%. One who only sweeps gains less than half as
-  much as the first.
+- Fences usually matter more than the broom. Over seasons 1 to 100, an idle keeper wins 65% of the
+  stars on average, a simple one who only sweeps 69%, and a simple one who only moves fences 81%. The
+  last beats the idle one in 93 of them, and the sweeper in 86.
+- An inn that's left alone seldom does badly. It wins 55% or more in 85 of those seasons, and anything
+  from 68 to 148 of the 165 stars. Seasons 1, 2 and 7 are hard ones, where it averages under 55% and
+  fences win over 70%. `stet test` plays those and every fifth season, and slow/ plays all hundred.
 - The guests' timetable, their grievances and their remarks.
 - A worse season leaves the best score in place, and a better one replaces it.
 - All of the page. Its tests drag, sweep and play a whole season in Chromium, and compare the figures

@@ -70,14 +70,40 @@ fn stars_won(number: Int, keeper: Keeper) -> Int {
   guest_book.total_stars(season.register.departures)
 }
 
-test "fences do far more than a broom, and an inn that's left alone does badly" {
+// The stars that each keeper wins in one season.
+pub data Scores { idle: Int, sweeper: Int, fencer: Int }
+
+pub fn play(numbers: [Int]) -> List<Scores> {
+  numbers.map(number => Scores {
+    idle: stars_won(number, :idle),
+    sweeper: stars_won(number, :sweeper),
+    fencer: stars_won(number, :fencer),
+  })
+}
+
+// The share of all the stars that were to be had.
+pub fn percent(seasons: [Scores], stars: fn(Scores) -> Int) -> F64 {
+  F64(seasons.sum(it => stars(it)) * 100) / F64(seasons.size * 33 * 5)
+}
+
+// These stand in for the hundred seasons that slow/balance.tests plays.
+test "over every fifth season to 100, fences do far more than a broom" {
+  set_time_limit(15m)
+  seasons = play(List.filled_by(20, index => 5 * (index + 1)))
+  idle = percent(seasons, it => it.idle)
+  sweeper = percent(seasons, it => it.sweeper)
+  fencer = percent(seasons, it => it.fencer)
+  expect 60.0 < idle < 70.0 and sweeper > idle and fencer > 75.0
+  expect fencer - idle > 2.0 * (sweeper - idle)
+  expect seasons.count(it => it.fencer > max(it.idle, it.sweeper)) >= 15
+}
+
+test "in three hard seasons an inn that's left alone does badly, and fences still save it" {
   set_time_limit(3m)
-  seasons = [1, 2, 7]
-  idle = seasons.sum(number => stars_won(number, :idle))
-  sweeper = seasons.sum(number => stars_won(number, :sweeper))
-  fencer = seasons.sum(number => stars_won(number, :fencer))
-  most = seasons.size * 33 * 5
-  expect idle * 100 < most * 55
-  expect fencer * 100 > most * 70
-  expect fencer - idle > 2 * (sweeper - idle)
+  seasons = play([1, 2, 7])
+  idle = percent(seasons, it => it.idle)
+  sweeper = percent(seasons, it => it.sweeper)
+  fencer = percent(seasons, it => it.fencer)
+  expect idle < 55.0 and fencer > 70.0
+  expect fencer - idle > 2.0 * (sweeper - idle)
 }
