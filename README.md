@@ -11,8 +11,8 @@ It's written in Stet, whose pages are experimental. It has only been tried in Ch
     stet test           # runs the tests, which need Node 22.15 or later, and Chromium
     stet release        # writes the site to site/dist
 
-After a change to the rules, also run `stet test slow/balance.tests --optimized`, which checks the
-figures below for the game's balance in about two minutes.
+After a change to the rules, also run `slow/balance.sh`, which checks the figures below for the game's
+balance in about two minutes.
 
 ## Playing
 

@@ -86,7 +86,7 @@ pub fn percent(seasons: [Scores], stars: fn(Scores) -> Int) -> F64 {
   F64(seasons.sum(it => stars(it)) * 100) / F64(seasons.size * 33 * 5)
 }
 
-// These stand in for the hundred seasons that slow/balance.tests plays.
+// These stand in for the hundred seasons that slow/balance.sh plays.
 test "over every fifth season to 100, fences do far more than a broom" {
   set_time_limit(15m)
   seasons = play(List.filled_by(20, index => 5 * (index + 1)))

@@ -1,5 +1,11 @@
-// Checks the figures that README.md gives for the game's balance. It's too slow for the gate, so
-// run `stet test slow/balance.tests --optimized` after a change to the rules.
+#!/bin/sh
+# Checks the figures that README.md gives for the game's balance. `stet test` runs every .tests file
+# that it finds, and this one is too slow for that, so it only exists while this script runs.
+set -e
+cd "$(dirname "$0")/.."
+mkdir -p tmp
+trap 'rm -f tmp/hundred.tests' EXIT
+cat > tmp/hundred.tests <<'END'
 import /site/src/rules/balance { percent, play }
 
 test "seasons 1 to 100 go as the README says" {
@@ -15,3 +21,5 @@ test "seasons 1 to 100 go as the README says" {
   expect seasons.count(it => it.fencer > it.idle) == 93
   expect seasons.count(it => it.fencer > it.sweeper) == 86
 }
+END
+stet test tmp/hundred.tests --optimized
