@@ -117,3 +117,49 @@ test "a traveler passes over a gap that leads nowhere" {
   pen = [at(0, 30), at(1, 31), at(0, 32)]
   expect way_in(:west, terrain_of(bare, pen + [at(0, 29)]), Door.all) == at(0, 33)
 }
+
+test "a guest waits for exactly three hours, and remembers all of it" {
+  var guest = Guest(0, Gate.east.cell, 900)
+  walk_for(edit guest, 60, bare, doors: [])
+  expect guest.stage == :arriving and guest.stay.ticks_waited == 60
+  walk_for(edit guest, 1, bare, doors: [])
+  expect guest.stay == Stay { has_turned_back: true, ticks_waited: 60 }
+}
+
+test "sand two slabs deep on a path makes a rough step, and one slab doesn't" {
+  for slabs, rough_steps in [0, 0, 1] {
+    var guest = Guest(0, at(30, 24), 900)
+    walk_for(edit guest, 60, heaped(Door.red.step, slabs), doors: [:red])
+    expect guest.stay == Stay { door: :red, rough_steps }
+  }
+}
+
+test "a sleeper doesn't mind a door that's only sandy" {
+  var guest = Guest(0, Door.red.step, 900)
+  (sandy, buried) = (heaped(Door.red.step, 8), heaped(Door.red.step, 16))
+  expect sandy.depths[Door.red.step] == 3 and buried.depths[Door.red.step] == 4
+  walk_for(edit guest, 10, sandy)
+  expect guest.stage == :asleep(:red) and guest.stay.ticks_buried == 0
+  walk_for(edit guest, 10, buried)
+  expect guest.stay.ticks_buried == 10
+}
+
+test "a guest gets up on time, unless they've had less than two hours in bed" {
+  for (due, wakes) in [(100, 100), (10, 40)] {
+    var guest = Guest(0, Door.red.step, due)
+    walk_for(edit guest, wakes, bare)
+    expect guest.stage == :asleep(:red)
+    _ = guest.pass_time(bare, wakes)
+    expect guest.stage == :fetching_water
+  }
+}
+
+test "a step takes as long as it's hard" {
+  var on_path = Guest(0, at(30, 27), 900), off_path = Guest(1, at(10, 5), 900)
+  off_path.stage = :leaving
+
+  // At 14 a tick, a step on paving takes 30 and one on open ground takes 50 or 70.
+  expect walk_for(edit on_path, 12, bare, doors: [:red]).map(grid.row_of)
+    == [26, 26, 25, 25, 24, 24, 23, 23, 22, 22, 21, 21]
+  expect Set.of(walk_for(edit off_path, 12, bare)).size <= 4
+}

@@ -27,3 +27,37 @@ test "when three guests make for the one open door, the third turns back" {
   expect Door.all.map(door => register.sleepers(door)) == [0, 2, 0]
   expect register.departures.map(it => it.stay.has_turned_back) == [true]
 }
+
+test "each day's guests are due between nine and four, and get up at the next dawn" (seed: u16) {
+  var rng = random.new(seed)
+  bookings = Register(edit rng).expected
+  days = bookings.map(booking => booking.due / 480)
+  expect List.filled_by(7, day => days.count(it => it == day)) == [3, 4, 4, 5, 5, 6, 6]
+  expect bookings == bookings.sorted_by(booking => booking.due)
+  for index, booking in bookings {
+    expect 9.0 <= calendar.hour_of(booking.due) < 16.0
+    expect booking.wakes_at / 480 == days[index] + 1
+    expect 6.0 <= calendar.hour_of(booking.wakes_at) <= 8.0
+  }
+}
+
+test "guests come when they're due by either end of the road, and sign as they leave" {
+  var rng = random.new(1)
+  var register = Register(edit rng)
+  (sand, bookings) = (Sand(grounds.walls), copy register.expected)
+  expect Gate.all.all(gate => bookings.count(booking => booking.gate == gate) >= 8)
+
+  // No one is held up for a bed in the first three days.
+  for tick in 0..3 * 480 {
+    signed = register.departures.size
+    register.advance(sand, Fences(), tick)
+    expect register.expected.size == bookings.count(booking => booking.due > tick)
+    if bookings.first_where(booking => booking.due == tick) is some(booking) {
+      guest = register.guests.last() else panic("nobody came")
+      expect (guest.id, guest.from, guest.wakes_at)
+        == (booking.id, booking.gate.cell, booking.wakes_at)
+    }
+
+    for departure in register.departures[signed..] { expect departure.tick == tick }
+  }
+}
