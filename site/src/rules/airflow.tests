@@ -43,3 +43,9 @@ test "the doors are in the inn's lee when the wind is from the north" {
   expect Airflow(:south, []).speeds[grounds.Door.red.step] == 0.5
   expect Airflow(:north, []).speeds[grounds.Door.red.step] == 1.0
 }
+
+test "each of four fences has its shelter" {
+  middles = [at(5, 5), at(25, 5), at(45, 5), at(5, 30)]
+  air = Airflow(:east, middles.map(middle => Fence { middle, along: :south }))
+  for middle in middles { expect air.speeds[ahead(middle, :east, 3)] == 0.15 }
+}

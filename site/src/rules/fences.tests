@@ -64,3 +64,10 @@ test "two slanting fences can't cross between their posts, but their ends can me
 
   expect fences.move(1, Fence { middle: at(21, 5), along: :south_east })
 }
+
+test "a fence can't stand on any doorstep, but can stand just in front of it" {
+  for step in [at(19, 19), at(30, 20), at(41, 19), at(49, 25)] {
+    expect not Fences().has_room(0, Fence { middle: step, along: :east })
+    expect Fences().has_room(0, Fence { middle: step + 60, along: :east })
+  }
+}

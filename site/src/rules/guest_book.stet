@@ -62,6 +62,11 @@ pub data Entry {
 // A guest writes about the worst thing that happened. Nobody repeats a remark until they've run
 // out.
 pub fn entries(departures: [Departure], season_number: Int) -> List<Entry> {
+  claim result.size == departures.size
+  claim every index, entry in result {
+    entry.id == departures[index].id and entry.stars == stars_for(departures[index].stay)
+  }
+
   var book = List<Entry>()
   for departure in departures {
     felt = grievances(departure.stay)

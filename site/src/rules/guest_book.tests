@@ -32,3 +32,21 @@ test "no name comes twice in a season, and no remark until they've run out" (sea
   expect Set.of(book.map(entry => entry.name)).size == register.guest_count
   expect Set.of(book[..24].map(entry => entry.remark)).size == 24
 }
+
+test "the season's score is the sum of its stays, with nothing for a guest who turned back" {
+  stays = [good_night, Stay { has_turned_back: true }, Stay { door: :red }]
+  expect total_stars(departed(stays)) == 8 and total_stars([]) == 0
+}
+
+test verdict {
+  100 => "The jewel of the desert road"
+  90  => "The jewel of the desert road"
+  89  => "Worth the detour"
+  75  => "Worth the detour"
+  74  => "Rustic, with texture"
+  55  => "Rustic, with texture"
+  54  => "Bring your own shovel"
+  35  => "Bring your own shovel"
+  34  => "A dune with a chimney"
+  0   => "A dune with a chimney"
+}

@@ -30,3 +30,16 @@ test "a buried door is news while someone sleeps behind it" {
   door = buried.first_where(door => season.register.sleepers(door) > 0) else panic("no such door")
   expect news_of(season)?.text == "Sand is getting under the {door.name} door, into the beds!"
 }
+
+test "a guest who is stuck says what they can't get to" {
+  guest = Guest(0, at(5, 5), 900)
+  expect plea(Guest { ..guest, stage: :fetching_water }) == "I can't get to the well!"
+  expect plea(Guest { ..guest, stage: :leaving }) == "I can't get back to the road's end!"
+}
+
+test "no wind is announced on the last night" {
+  set_time_limit(2m)
+  var season = Season(5)
+  while season.tick < calendar.tick_at(6, 22) { season.advance() }
+  expect news_of(season) is none
+}

@@ -59,7 +59,13 @@ fn weather_day(tick: Int) -> Int { min(day_of(tick), day_count - 1) }
 
 pub fn Season.day(self) -> Int { weather_day(@tick) }
 pub fn Season.weather(self) -> read Weather { @forecast[@day()] }
-pub fn Season.tomorrow(self) -> read Weather { @forecast[min(@day() + 1, day_count - 1)] }
+
+pub fn Season.tomorrow(self) -> read Weather {
+  // What's announced for dawn is what the season goes by a day from now.
+  claim result == @forecast[min((@tick + ticks_per_day) / ticks_per_day, day_count - 1)]
+
+  @forecast[min(@day() + 1, day_count - 1)]
+}
 
 pub fn Season.is_over(self) -> Bool {
   // The season doesn't end until its seven days are up and all 33 guests are in the book.

@@ -42,3 +42,10 @@ test "a guest walks round a fence that the player has put across the road" {
   expect trail[0] == at(0, 31) and season.register.guests[0].id == 0
   expect trail.all(cell => not fence.posts().has(cell))
 }
+
+test "each day brings in its own haze and dunes" {
+  // A breeze has one slab of haze in each tick and two dunes, and a stiff wind has two and three.
+  second_dawn = after(Season(1), 480)
+  expect second_dawn.sand.blown_in == 480 + 2 * 360
+  expect after(second_dawn, 480).sand.blown_in - second_dawn.sand.blown_in == 2 * 480 + 3 * 360
+}
