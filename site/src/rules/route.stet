@@ -75,18 +75,14 @@ pub fn easiest_route(terrain: Terrain, start: Cell, goals: [Cell]) -> List<Direc
     none => is_cut_off(terrain, start, goals)
   }
 
-  claim if result is not none { not is_cut_off(terrain, start, goals) } by {
-    reaching_is_not_cut_off(terrain, start, goals, Route { steps: result else [] })
-  }
+  claim if result is not none { not is_cut_off(terrain, start, goals) }
 
   marks = survey(terrain, start)
   prove every route: List<Direction> { is_no_easier(terrain, start, marks, route) } by {
     no_route_beats_the_marks(terrain, start, marks, route)
   }
 
-  prove every route: Route { is_no_easier(terrain, start, marks, route.steps) } by {
-    no_route_beats_the_marks(terrain, start, marks, route.steps)
-  }
+  prove every route: Route { is_no_easier(terrain, start, marks, route.steps) }
 
   retrace(terrain, start, marks, try easiest_goal(marks, goals))
 }
@@ -240,14 +236,7 @@ pub proof fn no_step_finds_a_way(terrain: Terrain, start: Cell, way: Direction, 
       if walk(terrain, step.to, route.steps) is some(found) { not goals.has(found.end) }
     } by {
       a_step_can_go_first(terrain, start, way, route.steps)
-      reaching_is_not_cut_off(terrain, start, goals, Route { steps: [way] + route.steps })
     }
-  }
-}
-
-proof fn reaching_is_not_cut_off(terrain: Terrain, start: Cell, goals: [Cell], route: Route) {
-  claim if walk(terrain, start, route.steps) is some(found) and goals.has(found.end) {
-    not is_cut_off(terrain, start, goals)
   }
 }
 
