@@ -1,5 +1,5 @@
 // What guests may do in one tick. There's no code here, only the rules that `Season.advance` is
-// proved to keep. Their numbers are written out, so that a slip in the code can't change them too.
+// proved to keep. Their limits are written out, so that a slip in the code can't change them too.
 import ./grid { Cell, column_of, row_of }
 import ./grounds { Door, Gate }
 import ./guest { Guest, Stage, Stay }

@@ -27,6 +27,7 @@ pub type Season {
 }
   claim @sand.walls == grounds.walls
   claim @tick >= 0 and @forecast.size == day_count
+  claim every day in 1..day_count { @forecast[day].toward != @forecast[day - 1].toward }
   // The airflow is always that of today's wind and the fences as they stand.
   claim identical(
     @air,
@@ -38,7 +39,14 @@ pub type Season {
       and @sand.blown_in >= old @sand.blown_in
       and @sand.blown_out >= old @sand.blown_out
   }
-  claim every method except [advance] { @register == old @register and @tick == old @tick }
+  // Only `advance` moves the clock or the guests, or lets sand in or out, so its claims cover all
+  // that.
+  claim every method except [advance] {
+    @tick == old @tick
+      and @register == old @register
+      and @sand.blown_in == old @sand.blown_in
+      and @sand.blown_out == old @sand.blown_out
+  }
   // Nothing rewrites the forecast, so it's always right.
   claim every method { @forecast == old @forecast and @number == old @number }
 
