@@ -40,14 +40,13 @@ score is saved. A reload starts the season again.
   more than 2 slabs above one beside it, or 3 above one at its corner. No sand is inside a building.
 - **Each step that a guest takes is the first of an easiest passable route** to what they want next,
   out of all the routes there are. That's a door with a free bed, then the well, and then either end
-  of the road. It's proved of each tick of the season, on its own sand and the player's fences. A step
-  costs 3 on paving or 5 off it, and 2 more for each slab, and a diagonal one costs 1.4 times that.
-  Which cells are paved is only tested.
-- **A guest only turns back when there's no route** to any door that has a free bed. They
-  only go without water, or leave the map early, when there's no route to the well or the road's
-  end. The guest book gets each stay as it was. A cell is
-  impassable exactly when it has a building, a fence post or more than 3 slabs of sand. Nothing else
-  stops a step but the map's edge, or cutting diagonally past such a cell.
+  of the road. A step costs 3 on paving or 5 off it, and 2 more for each slab, and a diagonal one
+  costs 1.4 times that.
+- **A guest only turns back when there's no route** to any door that has a free bed. They only go
+  without water when there's none to the well, and are only taken off the map when there's none to
+  the road's end. The guest book gets each stay as it was.
+- **A cell is impassable exactly when** it has a building, a fence post or more than 3 slabs of sand.
+  Nothing else stops a step but the map's edge, or cutting diagonally past such a cell.
 - **A guest enters at the nearest cell that has a way in,** up to 12 along the edge from the road's
   end, or at the road's end if none has. Which end they come by is only tested.
 - **The fences always stand where they may.** Each is a line of nine posts, or seven on a slant. All
@@ -57,10 +56,16 @@ score is saved. A reload starts the season again.
   the sand in each tick. Nothing changes the forecast, and each day's wind differs from the last.
   The shapes of the shelters and the fast lanes are only tested.
 - **No door ever has more than two sleepers, and nobody arrives to find the inn full.**
-- **Nobody is lost.** The season ends exactly when its seven days are up and the book has 33 entries.
+- **The guests who are expected, here or in the book always add up to 33.** The season ends exactly
+  when its seven days are up and the book has 33 entries.
 - A guest gives no stars exactly when they turned back, and five exactly when they had no grievance.
 
-The proofs are about calls that finish. That a route search and a season do finish is only tested.
+The rules about guests are proved of every tick of a season, on its own sand, the player's fences and
+the beds as each guest finds them. rules/conduct.stet states them.
+
+The proofs stop at the rules, and say nothing of what the page asks for or shows. They take the map as
+given, so where the buildings, doorsteps, paving and road's ends are is only tested. They're about
+calls that finish, and that a route search and a season do finish is only tested too.
 
 ### Only tested
 
@@ -71,8 +76,9 @@ The proofs are about calls that finish. That a route search and a season do fini
   last beats the idle one in 93 of them, and the sweeper in 86.
 - An inn that's left alone seldom does badly. It wins 55% or more in 85 of those seasons, and anything
   from 68 to 148 of the 165 stars. Seasons 1, 2 and 7 are hard ones, where it averages under 55% and
-  fences win over 70%. `stet test` plays those and every fifth season, and slow/ plays all hundred.
-- The guests' timetable, their grievances and their remarks.
+  fences win over 70%. `stet test` plays those and every fifth season, and the script plays all 100.
+- The guests' timetable, how fast they walk, how long they wait, their grievances and their remarks.
+  That the 33 in the book are all different, and that the score is the sum of their stars.
 - A worse season leaves the best score in place, and a better one replaces it.
 - All of the page. Its tests drag, sweep and play a whole season in Chromium, and compare the figures
   and some of the canvas's pixels with the rules' own answers.
@@ -92,7 +98,7 @@ The proofs are about calls that finish. That a route search and a season do fini
 
 | In site/src | |
 |-|-|
-| rules/ | The game with no page in it. Start with sand.stet, route.stet and season.stet |
+| rules/ | The game with no page in it. Start with season.stet, sand.stet, route.stet and conduct.stet |
 | draw/ | Paints a `Scene` on the canvas |
 | game.stet, hands.stet, keys.stet, time_lapse.stet | The page's state, and what changes it |
 | views/ | The markup and its styles |
