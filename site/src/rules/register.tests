@@ -61,3 +61,15 @@ test "guests come when they're due by either end of the road, and sign as they l
     for departure in register.departures[signed..] { expect departure.tick == tick }
   }
 }
+
+test "a guest who is waiting at a buried road's end comes round it once a door is dug out" {
+  dunes = List.filled(150, Gate.west.cell) + List.filled(150, Gate.east.cell)
+  drifts = Door.all.flat_map(door => List.filled(40, door.step))
+  (shut, dug_out) = (Sand(grounds.walls, dunes + drifts), Sand(grounds.walls, dunes))
+
+  var register = run(shut, tick_at(0, 11))
+  expect register.guests.size == 1 and register.guests[0].ticks_stuck > 0
+  for tick in tick_at(0, 11)..tick_at(0, 29) { register.advance(dug_out, Fences(), tick) }
+  expect register.departures.map(it => it.stay.has_turned_back) == []
+  expect register.beds_taken().size == 3
+}
