@@ -91,6 +91,19 @@ pub spec fn is_fair_turn(was: Guest, now: Guest, terrain: Terrain, free_doors: [
     and walks_well(was, now, terrain, goals)
     and waits_well(was, now, terrain, goals)
     and moves_on_well(was, now, terrain, free_doors)
+    and (not now.stay.has_turned_back
+      or was.stay.has_turned_back
+      or is_shut_out(was.at, terrain, free_doors))
+}
+
+// There's no route to a free bed from here. At the road's end, there's none from along the edge
+// either.
+pub spec fn is_shut_out(at: Cell, terrain: Terrain, free_doors: [Door]) -> Bool {
+  is_cut_off(terrain, at, wants(:arriving, free_doors)) and every gate: Gate {
+    every cell: Cell {
+      not (at == gate.cell and is_entrance(cell, gate, terrain, free_doors))
+    }
+  }
 }
 
 // Each step is the first of an easiest passable route. Someone who has finished their last step and
