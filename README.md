@@ -48,7 +48,8 @@ score is saved. A reload starts the season again.
 - **A cell is impassable exactly when** it has a building, a fence post or more than 3 slabs of sand.
   Nothing else stops a step but the map's edge, or cutting diagonally past such a cell.
 - **A guest enters at the nearest cell that has a way in,** up to 12 along the edge from the road's
-  end, or at the road's end if none has. Which end they come by is only tested.
+  end. If none has, they stay at the road's end, and don't turn back once one has opened. Which end
+  they come by is only tested.
 - **The fences always stand where they may.** Each is a line of nine posts, or seven on a slant. All
   of them are on the map, and none is on a building, a doorstep or another fence's post, and no two
   fences cross. A move is refused only if it would break that, and then nothing moves.
@@ -89,7 +90,7 @@ calls that finish, and that a route search and a season do finish is only tested
   three hours, which is six seconds. Then they turn back, or leave without water. One who can't even
   leave is taken off the map.
 - If there's no way in from the road's end, a guest enters up to 12 cells along that edge. If there's
-  none that near, they wait at the road's end, and don't try the edge again.
+  none that near, they wait at the road's end, and keep looking.
 - Guests mind an hour of waiting, eight steps in that are sandy or off the road, and two hours of
   their door being buried while they sleep.
 - A fence can't stand on a building, a doorstep or another fence, or cross one. It can block the road.

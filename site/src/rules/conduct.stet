@@ -10,23 +10,21 @@ import ./route { Terrain, is_cut_off, is_easiest }
 pub spec fn is_fair_tick(was: Register, now: Register, terrain: Terrain) -> Bool {
   any present: List<Guest> {
     any moved: List<Guest> {
-      is_fair_welcome(was.guests, present, terrain)
+      is_fair_welcome(was.guests, present)
         and is_fair_round(present, moved, terrain)
         and is_fair_farewell(moved, was.departures, now)
     }
   }
 }
 
-pub spec fn is_fair_welcome(was: [Guest], now: [Guest], terrain: Terrain) -> Bool {
+pub spec fn is_fair_welcome(was: [Guest], now: [Guest]) -> Bool {
   newcomer = now.last() else return was.is_empty()
   now == was
     or (now == was + [newcomer]
       and newcomer.stage == :arriving
       and newcomer.stay == Stay {}
       and newcomer.ticks_stuck == 0
-      and any gate: Gate {
-        is_fair_entry(newcomer.at, gate, terrain, doors_with_room(was))
-      })
+      and any gate: Gate { newcomer.at == gate.cell })
 }
 
 // A guest enters at the nearest cell that has a way in, up to 12 along the edge from the road's
@@ -86,11 +84,20 @@ pub spec fn wants(stage: Stage, free_doors: [Door]) -> [Cell] {
 pub spec fn is_fair_turn(was: Guest, now: Guest, terrain: Terrain, free_doors: [Door]) -> Bool {
   opaque
 
+  // Someone who is at the road's end and ready for a step first comes round to their way in.
+  is_entering = was.stage == :arriving
+    and was.effort_left <= guest.pace
+    and any gate: Gate { was.at == gate.cell }
+  ready = Guest { ..was, at: if is_entering { now.from } else { was.at } }
   goals = wants(was.stage, free_doors)
+
   now.id == was.id
-    and walks_well(was, now, terrain, goals)
-    and waits_well(was, now, terrain, goals)
-    and moves_on_well(was, now, terrain, free_doors)
+    and (every gate: Gate {
+      if is_entering and was.at == gate.cell { is_fair_entry(ready.at, gate, terrain, free_doors) }
+    })
+    and walks_well(ready, now, terrain, goals)
+    and waits_well(ready, now, terrain, goals)
+    and moves_on_well(ready, now, terrain, free_doors)
     and (not now.stay.has_turned_back
       or was.stay.has_turned_back
       or is_shut_out(was.at, terrain, free_doors))

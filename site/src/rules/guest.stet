@@ -53,7 +53,7 @@ pub fn Guest.new(id: Int, at: Cell, wakes_at: Int) -> Guest { Guest { id, wakes_
 
 // A traveler can see from far off that the road's end is blocked, and comes round to the nearest
 // place on that edge from which there's a way in.
-pub fn way_in(gate: Gate, terrain: Terrain, free_doors: [Door]) -> Cell {
+fn way_in(gate: Gate, terrain: Terrain, free_doors: [Door]) -> Cell {
   claim is_fair_entry(result, gate, terrain, free_doors)
 
   steps = free_doors.map(door => door.step)
@@ -82,6 +82,14 @@ pub fn way_in(gate: Gate, terrain: Terrain, free_doors: [Door]) -> Cell {
   }
 
   gate.cell
+}
+
+// Someone who is still at the road's end looks along the edge each time, since a way may have
+// opened.
+pub fn Guest.come_round(edit self, terrain: Terrain, free_doors: [Door]) {
+  if @stage != :arriving { return }
+  gate = Gate.all.first_where(gate => gate.cell == @at) else return
+  @at = way_in(gate, terrain, free_doors)
 }
 
 pub fn Guest.is_outside(self) -> Bool { @stage is :arriving | :fetching_water | :leaving }

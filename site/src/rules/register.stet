@@ -7,8 +7,7 @@ import ./conduct {
 import ./fences { Fences }
 import ./going { terrain_of }
 import ./grounds { Door, Gate, beds_per_door }
-import ./guest { Guest, Stay, way_in }
-import ./route { is_cut_off }
+import ./guest { Guest, Stay }
 import ./sand { Sand }
 
 const guests_each_day = [3, 4, 4, 5, 5, 6, 6]
@@ -69,21 +68,20 @@ pub fn Register.has_seen_everyone_off(self) -> Bool { @expected.is_empty() and @
 pub fn Register.advance(edit self, sand: Sand, fences: Fences, tick: Int) {
   claim is_fair_tick(old self, self, terrain_of(sand, fences.posts()))
 
-  @admit(sand, fences, tick)
+  @admit(tick)
   @let_all_act(sand, fences, tick)
   @see_off(tick)
 }
 
 // If the last night's guests still have every bed, the next one is held up on the road. That way
 // only sand and fences can turn someone back.
-fn Register.admit(edit self, sand: Sand, fences: Fences, tick: Int) {
-  claim is_fair_welcome(old @guests, @guests, terrain_of(sand, fences.posts()))
+fn Register.admit(edit self, tick: Int) {
+  claim is_fair_welcome(old @guests, @guests)
   claim @departures == old @departures
 
   next = @expected.first() else return
   if next.due > tick or @guests.count(guest => needs_bed(guest)) >= bed_count { return }
-  start = way_in(next.gate, terrain_of(sand, fences.posts()), @free_doors())
-  @guests.push(Guest(next.id, start, next.wakes_at))
+  @guests.push(Guest(next.id, next.gate.cell, next.wakes_at))
   _ = @expected.remove(0)
 }
 
@@ -124,12 +122,14 @@ fn Register.let_act(edit self, index: Int, sand: Sand, fences: Fences, tick: Int
 
   // A guest only turns back if this very sand and these fences keep them from every free bed.
   claim if @guests[index].stay.has_turned_back != before.stay.has_turned_back {
-    is_cut_off(terrain_of(sand, fences.posts()), before.at, before.goals(old @free_doors()))
+    conduct.is_shut_out(before.at, terrain_of(sand, fences.posts()), old @free_doors())
   }
 
   var guest = copy @guests[index]
   if guest.pass_time(sand, tick) {
-    guest.decide(terrain_of(sand, fences.posts()), sand, @free_doors(), tick)
+    (terrain, free_doors) = (terrain_of(sand, fences.posts()), @free_doors())
+    guest.come_round(terrain, free_doors)
+    guest.decide(terrain, sand, free_doors, tick)
   }
 
   @guests[index] = guest
