@@ -163,3 +163,14 @@ test "a step takes as long as it's hard" {
     == [26, 26, 25, 25, 24, 24, 23, 23, 22, 22, 21, 21]
   expect Set.of(walk_for(edit off_path, 12, bare)).size <= 4
 }
+
+test "a guest leaves by the side of the road when its middle is blocked at both ends" {
+  var guest = Guest(0, Door.red.step, 0)
+  down_the_middle = [
+    Fence { middle: at(4, 31), along: :east },
+    Fence { middle: at(55, 33), along: :east },
+  ]
+  walk_for(edit guest, 400, bare, fences: down_the_middle)
+  expect guest.stay == Stay { door: :red, has_had_water: true }
+  expect guest.stage == :gone and grid.column_of(guest.at) == 59
+}
