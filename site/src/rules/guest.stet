@@ -101,6 +101,13 @@ pub fn Guest.goals(self, free_doors: [Door]) -> List<Cell> {
     every door in free_doors { result.has(door.step) }
   }
 
+  // Wherever the paving runs off the map is a way out, and nowhere else is.
+  claim if @stage == :leaving {
+    every cell: Cell {
+      result.has(cell) == (grounds.paved[cell] and grid.is_edge(cell))
+    }
+  }
+
   match @stage {
     :arriving => free_doors.map(door => door.step)
     :fetching_water => [grounds.well_step]
