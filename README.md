@@ -39,12 +39,12 @@ score is saved. A reload starts the season again.
 - **No slope is ever too steep.** After every slab that moves, by wind or by broom, no open cell is
   more than 2 slabs above one beside it, or 3 above one at its corner. No sand is inside a building.
 - **Each step that a guest takes is the first of an easiest passable route** to what they want next,
-  out of all the routes there are. That's a door with a free bed, then the well, and then either end
-  of the road. A step costs 3 on paving or 5 off it, and 2 more for each slab, and a diagonal one
-  costs 1.4 times that.
+  out of all the routes there are. That's a door with a free bed, then the well, and then any paving
+  at the map's edge. A step costs 3 on paving or 5 off it, and 2 more for each slab, and a diagonal
+  one costs 1.4 times that.
 - **A guest only turns back when there's no route** to any door that has a free bed. They only go
   without water when there's none to the well, and are only taken off the map when there's none to
-  the road's end. The guest book gets each stay as it was.
+  any part of either end of the road. The guest book gets each stay as it was.
 - **A cell is impassable exactly when** it has a building, a fence post or more than 3 slabs of sand.
   Nothing else stops a step but the map's edge, or cutting diagonally past such a cell.
 - **A guest enters at the nearest cell that has a way in,** up to 12 along the edge from the road's

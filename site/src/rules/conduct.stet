@@ -76,7 +76,7 @@ pub spec fn wants(stage: Stage, free_doors: [Door]) -> [Cell] {
   match stage {
     :arriving => free_doors.map(door => door.step)
     :fetching_water => [grounds.well_step]
-    :leaving => [Gate.west.cell, Gate.east.cell]
+    :leaving => grounds.ways_out
     :asleep(_) | :gone => []
   }
 }

@@ -71,6 +71,9 @@ pub const paved =
 pub const road_cells =
   List<Cell>.filled_by(cell_count, cell => cell).filter(cell => road.covers(cell))
 
+// A guest can leave by any part of the road's width, at either end.
+pub const ways_out = road_cells.filter(cell => grid.is_edge(cell))
+
 expect Door.all.all(
   door => paved[door.step] and not walls[door.step] and walls[door.step - columns]
 )

@@ -111,7 +111,7 @@ pub fn Guest.goals(self, free_doors: [Door]) -> List<Cell> {
   match @stage {
     :arriving => free_doors.map(door => door.step)
     :fetching_water => [grounds.well_step]
-    :leaving => [Gate.west.cell, Gate.east.cell]
+    :leaving => grounds.ways_out
     :asleep(_) | :gone => []
   }
 }

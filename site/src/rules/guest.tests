@@ -31,7 +31,7 @@ test "on a clear day a guest keeps to the road, sleeps, drinks and leaves" {
   expect guest.stage == :asleep(:blue) and trail.all(cell => grounds.paved[cell])
 
   expect walk_for(edit guest, 450, bare).has(grounds.well_step)
-  expect guest.stage == :gone and guest.at == Gate.east.cell
+  expect guest.stage == :gone and guest.at == at(59, 32)
   expect guest.stay == Stay { door: :blue, has_had_water: true }
 }
 
