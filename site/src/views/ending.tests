@@ -90,3 +90,28 @@ test "a better season replaces the best score, even one that another tab has sav
   expect tab.texts(css("hgroup p")) == ["Season 7: {best} stars of 165"]
   expect tab.stored(:local, "best-stars") == best and best != "20"
 }
+
+// Gives the middle of a control, counted from the page's corner.
+fn place_of(tab: BrowserTab, label: Str) -> (F64, F64) {
+  (page, box) = (tab.bounding_box(css("main")), tab.bounding_box(label))
+  (box.x - page.x + box.width / 2.0, box.y - page.y + box.height / 2.0)
+}
+
+fn click_at(tab: BrowserTab, place: (F64, F64)) {
+  tab.point_at(css("main"), place.0, place.1)
+  tab.pointer_down()
+  tab.pointer_up()
+}
+
+test "a player who is still sweeping the road as the season ends doesn't lose its ending" {
+  set_time_limit(5m)
+  tab = open_season(7)
+  tab.click("Open the inn")
+  broom = place_of(tab, "Sweep: Road")
+  tab.click("Hurry")
+  wait(110s)
+  while not tab.is_visible("New season") { wait(250ms) }
+
+  click_at(tab, broom)
+  expect tab.count(css("blockquote")) == 33 and tab.is_visible("Time-lapse")
+}
