@@ -103,15 +103,38 @@ fn click_at(tab: BrowserTab, place: (F64, F64)) {
   tab.pointer_up()
 }
 
-test "a player who is still sweeping the road as the season ends doesn't lose its ending" {
+const window_sizes = [(1280, 800), (1280, 640), (1920, 1080), (800, 1200), (390, 900)]
+
+const controls_in_play: List<Text> = [
+  "Sweep: Blue door", "Sweep: Red door", "Sweep: Green door", "Sweep: Well", "Sweep: Road",
+  "Tomorrow's wind", "Pause", "Hurry", "Restart the season",
+]
+
+test "no press that was meant for the season can lose its ending, in any size of window" {
   set_time_limit(5m)
   tab = open_season(7)
   tab.click("Open the inn")
-  broom = place_of(tab, "Sweep: Road")
   tab.click("Hurry")
   wait(110s)
+  var places = List<List<(F64, F64)>>()
+  for (width, height) in window_sizes {
+    tab.resize(width, height)
+    places.push(controls_in_play.map(label => place_of(tab, label)))
+  }
+
+  tab.focus("Sweep: Road")
   while not tab.is_visible("New season") { wait(250ms) }
 
-  click_at(tab, broom)
-  expect tab.count(css("blockquote")) == 33 and tab.is_visible("Time-lapse")
+  // It takes a player a moment to see that it's over.
+  wait(1s)
+  tab.press("enter")
+  for index, (width, height) in window_sizes {
+    tab.resize(width, height)
+    for place in places[index] { click_at(tab, place) }
+    expect tab.count(css("blockquote")) == 33 and tab.is_visible("Time-lapse")
+  }
+
+  wait(1s)
+  tab.click("New season")
+  expect tab.is_visible("Open the inn") and tab.address() != "/?season=7"
 }
