@@ -27,7 +27,8 @@ balance in about two minutes.
   tomorrow's wind and ? shows the help. You can move fences and sweep while paused.
 
 The address has the season's number, so a friend who opens it gets the same winds. Only your best
-score is saved. A reload starts the season again.
+score is saved. A reload starts the season again. When a season ends, the buttons that start another
+wait two seconds, so that a late press on the broom can't wipe the guest book.
 
 ## Its rules
 

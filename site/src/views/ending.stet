@@ -12,6 +12,14 @@ pub view Verdict() {
   live season = game.current
   live turned_back = @season.register.departures.count(it => it.stay.has_turned_back)
 
+  // The season ends by itself, so these buttons may appear under a pointer that's still sweeping.
+  var is_too_soon = true
+
+  task let_the_player_notice {
+    await sleep(2s)
+    @is_too_soon = false
+  }
+
   <section class="panel" aria-label="How the season went">
     <hgroup>
       <p>"Season {@season.number}: {game.stars} stars of {stars_to_be_had}"</p>
@@ -26,8 +34,12 @@ pub view Verdict() {
       <Figure label="Swept by hand" number={@season.broom.swept}/>
     </dl>
     <div class="again">
-      <button class="primary" on.click={game.start_new_season()}>"New season"</button>
-      <button on.click={game.start_season(@season.number)}>"Same winds again"</button>
+      <button class="primary" disabled={@is_too_soon} on.click={game.start_new_season()}>
+        "New season"
+      </button>
+      <button disabled={@is_too_soon} on.click={game.start_season(@season.number)}>
+        "Same winds again"
+      </button>
     </div>
   </section>
 }
