@@ -14,6 +14,16 @@ It's written in Stet, whose pages are experimental. It has only been tried in Ch
 After a change to the rules, also run `slow/balance.sh`, which checks the figures below for the game's
 balance in about two minutes.
 
+## Questions for the owner
+
+- **Should the keyboard sweep anywhere?** It only has the five places' buttons, which sweep downwind.
+  A pointer can sweep any cell in any direction, and so can dig out a guest who's trapped elsewhere.
+- **Should a reload keep the season?** It loses up to six minutes of play, and doesn't ask first.
+- **Should guests leave round a buried road's end?** They come in up to 12 cells from it, but only
+  leave by the paving, and mind the wait if they can't.
+- **Should the game be harder?** An inn that's left alone gets "Rustic, with texture" or better in 85
+  seasons of 100.
+
 ## Playing
 
 - **Drag a fence** to move it, and **click it** to turn it. Sand drops in the blue shelter behind it,
@@ -47,10 +57,12 @@ wait two seconds, so that a late press on the broom can't wipe the guest book.
   without water when there's none to the well, and are only taken off the map when there's none to
   any part of either end of the road. The guest book gets each stay as it was.
 - **A cell is impassable exactly when** it has a building, a fence post or more than 3 slabs of sand.
-  Nothing else stops a step but the map's edge, or cutting diagonally past such a cell.
+  Nothing else stops a step but the map's edge, or cutting diagonally past such a cell. The cell that
+  a guest is already in doesn't count, so they can step out from under a fence, or go in at a door
+  that was buried as they reached it.
 - **A guest enters at the nearest cell that has a way in,** up to 12 along the edge from the road's
-  end. If none has, they stay at the road's end, and don't turn back once one has opened. Which end
-  they come by is only tested.
+  end. If none has, they start from the road's end, and while they're there they never turn back if
+  one has opened. Which end they come by is only tested.
 - **The fences always stand where they may.** Each is a line of nine posts, or seven on a slant. All
   of them are on the map, and none is on a building, a doorstep or another fence's post, and no two
   fences cross. A move is refused only if it would break that, and then nothing moves.
@@ -87,9 +99,10 @@ calls that finish, and that a route search and a season do finish is only tested
 
 ### Where the brief was silent
 
-- A guest goes to a door in the afternoon, and to the well in the morning. One who has no route waits
-  three hours, which is six seconds. Then they turn back, or leave without water. One who can't even
-  leave is taken off the map.
+- Guests are due between nine and four, but are held up on the road while every bed is spoken for.
+  They go to a door, and to the well in the morning. One who has no route waits three hours, which is
+  six seconds. Then they turn back, or leave without water. One who can't even leave is taken off the
+  map.
 - If there's no way in from the road's end, a guest enters up to 12 cells along that edge. If there's
   none that near, they wait at the road's end, and keep looking.
 - Guests mind an hour of waiting, eight steps in that are sandy or off the road, and two hours of
