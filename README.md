@@ -14,16 +14,6 @@ It's written in Stet, whose pages are experimental. It has only been tried in Ch
 After a change to the rules, also run `slow/balance.sh`, which checks the figures below for the game's
 balance in about two minutes.
 
-## Questions for the owner
-
-- **Should the keyboard sweep anywhere?** It only has the five places' buttons, which sweep downwind.
-  A pointer can sweep any cell in any direction, and so can dig out a guest who's trapped elsewhere.
-- **Should a reload keep the season?** It loses up to six minutes of play, and doesn't ask first.
-- **Should guests leave round a buried road's end?** They come in up to 12 cells from it, but only
-  leave by the paving, and mind the wait if they can't.
-- **Should the game be harder?** An inn that's left alone gets "Rustic, with texture" or better in 85
-  seasons of 100.
-
 ## Playing
 
 - **Drag a fence** to move it, and **click it** to turn it. Sand drops in the blue shelter behind it,
@@ -35,10 +25,15 @@ balance in about two minutes.
   your fences will do then.
 - Keys: 1 to 4 choose a fence, the arrows move it and R turns it. P pauses, H hurries, T shows
   tomorrow's wind and ? shows the help. You can move fences and sweep while paused.
+- **B takes up the broom,** and lets go of any fence. It starts on the guest whose plea is showing, or
+  else on the red door's step, and points downwind. The arrows move it, R turns it clockwise, and S
+  sweeps one slab as a pointer would, and repeats if held. Escape, choosing a fence, a press on the map
+  or the season's end puts it down.
 
 The address has the season's number, so a friend who opens it gets the same winds. Only your best
-score is saved. A reload starts the season again. When a season ends, the buttons that start another
-wait two seconds, so that a late press on the broom can't wipe the guest book.
+score is saved. A reload starts the season again, so from "Open the inn" until the ending the browser
+asks before you reload or leave. When a season ends, the buttons that start another wait two seconds,
+so that a late press on the broom can't wipe the guest book.
 
 ## Its rules
 
@@ -105,6 +100,8 @@ calls that finish, and that a route search and a season do finish is only tested
   map.
 - If there's no way in from the road's end, a guest enters up to 12 cells along that edge. If there's
   none that near, they wait at the road's end, and keep looking.
+- A guest who's leaving and has no route to the paving at either end goes round, by any cell of the
+  west or east edge that's up to 12 from that edge's road's end. They choose again before every step.
 - Guests mind an hour of waiting, eight steps in that are sandy or off the road, and two hours of
   their door being buried while they sleep.
 - A fence can't stand on a building, a doorstep or another fence, or cross one. It can block the road.
