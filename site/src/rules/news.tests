@@ -43,3 +43,11 @@ test "no wind is announced on the last night" {
   while season.tick < calendar.tick_at(6, 22) { season.advance() }
   expect news_of(season) is none
 }
+
+test "Sister Oda, behind ten slabs at the red door, says so" {
+  set_time_limit(2m)
+  var season = Season(1)
+  while season.tick < calendar.tick_at(4, 8) { season.advance() }
+  expect season.sand.depths[grounds.Door.red.step] == 10
+  expect news_of(season)?.text == "Sister Oda: “I can't get out of the red door!”"
+}
