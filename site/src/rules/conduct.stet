@@ -1,6 +1,6 @@
 // What guests may do in one tick. There's no code here, only the rules that `Season.advance` is
 // proved to keep. Their limits are written out, so that a slip in the code can't change them too.
-import ./grid { Cell, column_of, row_of }
+import ./grid { Cell, Direction, column_of, row_of }
 import ./grounds { Door, Gate }
 import ./guest { Guest, Stage, Stay }
 import ./register { Departure, Register }
@@ -113,6 +113,13 @@ pub spec fn is_shut_out(at: Cell, terrain: Terrain, free_doors: [Door]) -> Bool 
   }
 }
 
+// They're on the step of the door that they slept behind, and can take no step at all.
+pub spec fn is_shut_in(guest: Guest, door: Door, terrain: Terrain) -> Bool {
+  guest.stay.door == some(door)
+    and guest.at == door.step
+    and every way: Direction { terrain.step(guest.at, way) is none }
+}
+
 // Each step is the first of an easiest passable route. Someone who has finished their last step and
 // has a way to go takes it, unless they're already there.
 spec fn walks_well(was: Guest, now: Guest, terrain: Terrain, goals: [Cell]) -> Bool {
@@ -140,6 +147,14 @@ spec fn moves_on_well(was: Guest, now: Guest, terrain: Terrain, free_doors: [Doo
   gives_up = is_cut_off(terrain, was.at, goals) and was.ticks_stuck >= 60
   turns_back = was.stage == :arriving and now.stage == :leaving
   drinks = was.stage == :fetching_water and now.stage == :leaving and is_there
+  stays_in = was.stage == :fetching_water
+    and now.stage == :leaving
+    and any door: Door { is_shut_in(was, door, terrain) }
+  bed: Door? = if was.stage == :arriving and now.stage is :asleep(door) {
+    door
+  } else {
+    was.stay.door
+  }
 
   is_allowed = match (was.stage, now.stage) {
     (:arriving, :asleep(door)) => free_doors.has(door) and was.at == door.step
@@ -152,4 +167,6 @@ spec fn moves_on_well(was: Guest, now: Guest, terrain: Terrain, free_doors: [Doo
   is_allowed
     and now.stay.has_turned_back == (was.stay.has_turned_back or turns_back)
     and now.stay.has_had_water == (was.stay.has_had_water or drinks)
+    and now.stay.was_shut_in == (was.stay.was_shut_in or stays_in)
+    and now.stay.door == bed
 }

@@ -27,6 +27,8 @@ pub data Stay {
   door: Door? = none,
   has_turned_back: Bool = false,
   has_had_water: Bool = false,
+  // They couldn't get out of their door when they gave up on water.
+  was_shut_in: Bool = false,
   // How long their door was buried while they slept.
   ticks_buried: Int = 0,
   // The steps on the way in that were through sand, or off the road.

@@ -1,16 +1,46 @@
 // The one thing that the player most needs to hear just now.
 import ./calendar { day_count, is_night }
-import ./going { cover_of }
+import ./conduct { is_shut_in }
+import ./going { cover_of, terrain_of }
+import ./grounds { Door }
 import ./guest { Guest }
 import ./guest_book { name_of }
 import ./season { Season }
 
 pub data News { text: Text, is_urgent: Bool }
 
+// What a guest who has no way to go is asking for.
+pub type Plea = free_bed | well | roads_end | out_of(Door)
+
+pub fn plea_of(guest: Guest, season: Season) -> Plea {
+  spec terrain = terrain_of(season.sand, season.fences.posts())
+
+  // A plea names a door exactly when its guest is shut in there.
+  claim every door: Door {
+    (result == :out_of(door)) == is_shut_in(guest, door, terrain)
+  }
+
+  match guest.stage {
+    :arriving => :free_bed
+    :fetching_water => :well
+    else => :roads_end
+  }
+}
+
+fn Plea.words(self) -> Text {
+  match self {
+    :free_bed => "I can't get to a free bed!"
+    :well => "I can't get to the well!"
+    :roads_end => "I can't get back to the road's end!"
+    :out_of(door) => "I can't get out of the {door.label.lower_ascii()}!"
+  }
+}
+
 pub fn news_of(season: Season) -> News? {
   stuck = season.register.guests.filter(guest => guest.ticks_stuck > 0)
   if stuck.max_by(guest => (guest.stage == :arriving, guest.ticks_stuck)) is some(guest) {
-    return News { text: "{name_of(guest.id, season.number)}: “{plea(guest)}”", is_urgent: true }
+    words = plea_of(guest, season).words()
+    return News { text: "{name_of(guest.id, season.number)}: “{words}”", is_urgent: true }
   }
 
   for door in season.register.beds_taken() {
@@ -24,12 +54,4 @@ pub fn news_of(season: Season) -> News? {
 
   if not is_night(season.tick) or season.day() == day_count - 1 { return none }
   News { text: "At dawn: {season.tomorrow().label()}", is_urgent: false }
-}
-
-fn plea(guest: Guest) -> Str {
-  match guest.stage {
-    :arriving => "I can't get to a free bed!"
-    :fetching_water => "I can't get to the well!"
-    else => "I can't get back to the road's end!"
-  }
 }

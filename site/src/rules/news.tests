@@ -32,9 +32,11 @@ test "a buried door is news while someone sleeps behind it" {
 }
 
 test "a guest who is stuck says what they can't get to" {
-  guest = Guest(0, at(5, 5), 900)
-  expect plea(Guest { ..guest, stage: :fetching_water }) == "I can't get to the well!"
-  expect plea(Guest { ..guest, stage: :leaving }) == "I can't get back to the road's end!"
+  (guest, season) = (Guest(0, at(5, 5), 900), Season(1))
+  expect plea_of(Guest { ..guest, stage: :fetching_water }, season).words()
+    == "I can't get to the well!"
+  expect plea_of(Guest { ..guest, stage: :leaving }, season).words()
+    == "I can't get back to the road's end!"
 }
 
 test "no wind is announced on the last night" {
