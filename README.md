@@ -51,6 +51,10 @@ so that a late press on the broom can't wipe the guest book.
 - **A guest only turns back when there's no route** to any door that has a free bed. They only go
   without water when there's none to the well, and are only taken off the map when there's none to
   any part of either end of the road. The guest book gets each stay as it was.
+- **A plea names a door exactly when its guest is shut in there,** which is when they're on the step
+  of the door that they slept behind and can take no step at all. Their stay records being shut in
+  exactly when they gave up on water like that. The plea's words, whose plea is shown and what they
+  write in the book are only tested.
 - **A cell is impassable exactly when** it has a building, a fence post or more than 3 slabs of sand.
   Nothing else stops a step but the map's edge, or cutting diagonally past such a cell. The cell that
   a guest is already in doesn't count, so they can step out from under a fence, or go in at a door

@@ -37,6 +37,15 @@ pub fn play_until(tab: BrowserTab, seconds: Int) {
   tab.click("Pause")
 }
 
+// Pauses season 1 at Day 5, 08:00, when Sister Oda is shut in at the red door.
+pub fn play_until_shut_in(tab: BrowserTab) {
+  tab.click("Open the inn")
+  tab.click("Hurry")
+  wait(65500ms)
+  tab.click("Pause")
+  expect clock(tab) == "Day 5, 08:00"
+}
+
 // The same season by the rules alone, for a page to be compared with.
 pub fn season_after(number: Int, seconds: Int) -> Season {
   var season = Season(number)

@@ -4,6 +4,7 @@ import math { pi, tau }
 import ../rules/fences { Fence, fence_height }
 import ../rules/grid { Point, cell_near, center_of, point }
 import ../rules/guest { Guest, pace, patience }
+import ../rules/news { Plea }
 import ./inn
 import ./pen { Pen, disc, line, oval, polygon, shadow }
 
@@ -117,8 +118,7 @@ pub fn draw_guest(pen: Pen, guest: Guest, foot: Point, seconds: F64) {
 }
 
 // A guest who has no way to go shows what they want, in a ring that runs out with their patience.
-pub fn draw_plea(pen: Pen, guest: Guest, foot: Point) {
-  if guest.ticks_stuck == 0 { return }
+pub fn draw_plea(pen: Pen, guest: Guest, plea: Plea, foot: Point) {
   at = point(foot.x.clamp(1.3, F64(grid.columns) - 1.3), max(foot.y - 3.1, 1.3))
   disc(pen, "#fffaf0", at.x, at.y, 1.15)
   pen.stroke_style = "#d8352a"
@@ -133,9 +133,10 @@ pub fn draw_plea(pen: Pen, guest: Guest, foot: Point) {
   )
   pen.stroke()
 
-  match guest.stage {
-    :arriving => inn.arch(pen, "#70503c", at + point(0.0, 0.55), 0.8, 1.15)
-    :fetching_water => {
+  match plea {
+    :free_bed => inn.arch(pen, "#70503c", at + point(0.0, 0.55), 0.8, 1.15)
+    :out_of(door) => inn.arch(pen, inn.door_color(door), at + point(0.0, 0.55), 0.8, 1.15)
+    :well => {
       disc(pen, "#2a8fc0", at.x, at.y + 0.2, 0.4)
       polygon(pen, "#2a8fc0", [
         at + point(-0.35, 0.0),
@@ -143,6 +144,6 @@ pub fn draw_plea(pen: Pen, guest: Guest, foot: Point) {
         at + point(0.35, 0.0),
       ])
     }
-    else => write(pen, "#4a3340", at, "?")
+    :roads_end => write(pen, "#4a3340", at, "?")
   }
 }

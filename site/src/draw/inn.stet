@@ -10,7 +10,7 @@ const wall_height = 2.9
 // The roof is drawn this far north of where the building stands.
 const lean = 1.0
 
-table door_color(door: Door) -> Str {
+pub table door_color(door: Door) -> Str {
   :blue  => "#2f6fb3"
   :red   => "#c23b32"
   :green => "#2e8560"

@@ -55,8 +55,8 @@ pub fn Picture.draw(edit self, scene: Scene, seconds: F64) {
   @dust.draw(@pen, scene.air, scene.strength)
   daylight.draw(@pen, scene.hour, scene.beds_taken)
   if scene.broom is some(at) { broom.draw(@pen, at, scene.thrown_to, @age) }
-  for guest in scene.walkers {
-    figures.draw_plea(@pen, guest, figures.position(guest, scene.since_tick))
+  for (guest, plea) in scene.pleas {
+    figures.draw_plea(@pen, guest, plea, figures.position(guest, scene.since_tick))
   }
 }
 

@@ -5,6 +5,7 @@ import ../rules/fences { Fence, FenceId }
 import ../rules/grid { Point }
 import ../rules/grounds { Door }
 import ../rules/guest { Guest }
+import ../rules/news { Plea, plea_of }
 import ../rules/season { Season }
 import ../rules/weather { Strength }
 
@@ -16,6 +17,7 @@ pub data Scene {
   fences: List<Fence>,
   beds_taken: List<Door>,
   walkers: List<Guest> = [],
+  pleas: List<(Guest, Plea)> = [],
   // The share of a tick that has gone by since the last one.
   since_tick: F64 = 0.0,
   // The wind whose shelters and lanes are marked, if any is.
@@ -39,6 +41,7 @@ pub fn Scene.of(season: Season, since_tick: F64) -> Scene {
     fences: season.fences.all,
     beds_taken: season.register.beds_taken(),
     walkers: season.register.guests.filter(guest => guest.is_outside()),
+    pleas: season.register.stuck().map(guest => (guest, plea_of(guest, season))),
     since_tick,
     wind_map: season.air,
   }

@@ -1,5 +1,5 @@
 // One guest's visit: along the road to a door, to bed, to the well in the morning, and away.
-import ./conduct { is_entrance, is_fair_entry, wants }
+import ./conduct { is_entrance, is_fair_entry, is_shut_in, wants }
 import ./going { Cover }
 import ./grid { Cell, Direction }
 import ./grounds { Door, Gate }
@@ -96,6 +96,15 @@ pub fn Guest.come_round(edit self, terrain: Terrain, free_doors: [Door]) {
 
 pub fn Guest.is_outside(self) -> Bool { @stage is :arriving | :fetching_water | :leaving }
 
+// The door that the guest slept behind, if they're on its step and can take no step at all.
+pub fn Guest.shut_in_at(self, terrain: Terrain) -> Door? {
+  claim every door: Door { (result == some(door)) == is_shut_in(self, door, terrain) }
+
+  door = try @stay.door
+  can_step = Direction.all.any(way => terrain.step(@at, way) is not none)
+  if @at == door.step and not can_step { door } else { none }
+}
+
 // Any one of these cells would do for what the guest wants next.
 pub fn Guest.goals(self, free_doors: [Door]) -> List<Cell> {
   claim result == wants(@stage, free_doors)
@@ -163,7 +172,7 @@ pub fn Guest.decide(edit self, terrain: Terrain, sand: Sand, free_doors: [Door],
   found = easiest_route(terrain, @at, @goals(free_doors))
   @route = found else []
   if found is none {
-    @wait()
+    @wait(terrain)
   } else if @route.is_empty() {
     @arrive(free_doors, tick)
   } else {
@@ -201,7 +210,7 @@ fn Guest.arrive(edit self, free_doors: [Door], tick: Int) {
   }
 }
 
-fn Guest.wait(edit self) {
+fn Guest.wait(edit self, terrain: Terrain) {
   if @ticks_stuck < patience {
     @effort_left = pause * pace
     @ticks_stuck += pause
@@ -209,8 +218,10 @@ fn Guest.wait(edit self) {
     return
   }
 
-  // Someone who can't even get out is taken off by a passing camel.
   if @stage == :arriving { @stay.has_turned_back = true }
+  if @stage == :fetching_water and @shut_in_at(terrain) is not none { @stay.was_shut_in = true }
+
+  // Someone who can't even get out is taken off by a passing camel.
   @stage = if @stage == :leaving { :gone } else { :leaving }
   @ticks_stuck = 0
   @effort_left = 0

@@ -83,6 +83,18 @@ test "a buried well sends a guest away thirsty" {
   expect not guest.stay.has_had_water and not guest.stay.has_turned_back
 }
 
+test "a guest only remembers being shut in if they still are when they give up on water" {
+  (door, well) = (heaped(Door.red.step, 60), heaped(grounds.well_step, 60))
+  for (first, last, was_shut_in) in [(door, door, true), (door, well, false), (well, well, false)] {
+    var guest = Guest(0, Door.red.step, 0)
+    walk_for(edit guest, 90, first)
+    expect guest.stage == :fetching_water
+    walk_for(edit guest, 20, last)
+    expect guest.stage == :leaving and not guest.stay.has_had_water
+    expect guest.stay.was_shut_in == was_shut_in
+  }
+}
+
 test "a sleeper only minds their own door being buried" {
   var guest = Guest(0, Gate.west.cell, 900)
   walk_for(edit guest, 150, bare)

@@ -59,8 +59,16 @@ pub data Entry {
   grievances: List<Grievance>,
 }
 
-// A guest writes about the worst thing that happened. Nobody repeats a remark until they've run
-// out.
+pub type Topic = contentment | grievance(Grievance) | being_shut_in
+
+// A guest writes about the worst thing that happened. If that was no water because they couldn't
+// get out, they don't blame the well.
+fn topic_of(stay: Stay) -> Topic {
+  worst = grievances(stay).first() else return :contentment
+  if stay.was_shut_in { :being_shut_in } else { :grievance(worst) }
+}
+
+// Nobody repeats a remark until they've run out.
 pub fn entries(departures: [Departure], season_number: Int) -> List<Entry> {
   claim result.size == departures.size
   claim every index, entry in result {
@@ -69,15 +77,15 @@ pub fn entries(departures: [Departure], season_number: Int) -> List<Entry> {
 
   var book = List<Entry>()
   for departure in departures {
-    felt = grievances(departure.stay)
-    earlier = book.count(entry => entry.grievances.first() == felt.first())
+    topic = topic_of(departure.stay)
+    earlier = departures[..book.size].count(other => topic_of(other.stay) == topic)
     book.push(Entry {
       id: departure.id,
       name: name_of(departure.id, season_number),
       tick: departure.tick,
       stars: stars_for(departure.stay),
-      remark: in_turn(remarks.about(felt.first()), season_number + earlier),
-      grievances: felt,
+      remark: in_turn(remarks.about(topic), season_number + earlier),
+      grievances: grievances(departure.stay),
     })
   }
 

@@ -27,6 +27,19 @@ test "a remark is about the worst thing that happened" {
   expect book[1].remark == "Shook out my boots from habit. Nothing came out. Unsettling."
 }
 
+test "guests who were shut in have their own remarks, and the same grievances and stars" {
+  thirsty = Stay { door: :red, ticks_waited: 60 }
+  shut_in = Stay { ..thirsty, was_shut_in: true }
+  book = entries(departed([shut_in, thirsty, shut_in, thirsty]), 0)
+  expect book.all(entry => entry.stars == 2 and entry.grievances == [:thirsty, :kept_waiting])
+  expect book.map(entry => entry.remark) == [
+    "Opened my door this morning and found a wall. It was not there at check-in.",
+    "Asked the way to the well. The host pointed at a hill.",
+    "The door opens outward. So, at present, it does not open.",
+    "Would write more, but I have drunk the ink.",
+  ]
+}
+
 test "no name comes twice in a season, and no remark until they've run out" (season: u16) {
   book = entries(departed(List.filled(register.guest_count, good_night)), season)
   expect Set.of(book.map(entry => entry.name)).size == register.guest_count

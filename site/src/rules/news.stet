@@ -13,13 +13,14 @@ pub data News { text: Text, is_urgent: Bool }
 pub type Plea = free_bed | well | roads_end | out_of(Door)
 
 pub fn plea_of(guest: Guest, season: Season) -> Plea {
-  spec terrain = terrain_of(season.sand, season.fences.posts())
-
   // A plea names a door exactly when its guest is shut in there.
   claim every door: Door {
-    (result == :out_of(door)) == is_shut_in(guest, door, terrain)
+    (result == :out_of(door))
+      == is_shut_in(guest, door, terrain_of(season.sand, season.fences.posts()))
   }
 
+  terrain = terrain_of(season.sand, season.fences.posts())
+  if guest.shut_in_at(terrain) is some(door) { return :out_of(door) }
   match guest.stage {
     :arriving => :free_bed
     :fetching_water => :well
@@ -37,8 +38,8 @@ fn Plea.words(self) -> Text {
 }
 
 pub fn news_of(season: Season) -> News? {
-  stuck = season.register.guests.filter(guest => guest.ticks_stuck > 0)
-  if stuck.max_by(guest => (guest.stage == :arriving, guest.ticks_stuck)) is some(guest) {
+  if season.register.stuck().max_by(guest => (guest.stage == :arriving, guest.ticks_stuck))
+      is some(guest) {
     words = plea_of(guest, season).words()
     return News { text: "{name_of(guest.id, season.number)}: “{words}”", is_urgent: true }
   }

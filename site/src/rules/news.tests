@@ -1,6 +1,9 @@
 import ./fences { Fence }
 import ./grounds
+import ./guest { Stay }
+import ./guest_book
 import ./helpers { at }
+import ./remarks
 
 test "tomorrow's wind is announced from ten at night until dawn" {
   var season = Season(1)
@@ -46,10 +49,37 @@ test "no wind is announced on the last night" {
   expect news_of(season) is none
 }
 
-test "Sister Oda, behind ten slabs at the red door, says so" {
+test "Sister Oda, behind ten slabs at the red door, says so, and she and Kofi write about it" {
   set_time_limit(2m)
   var season = Season(1)
   while season.tick < calendar.tick_at(4, 8) { season.advance() }
   expect season.sand.depths[grounds.Door.red.step] == 10
   expect news_of(season)?.text == "Sister Oda: “I can't get out of the red door!”"
+
+  // Two days on, the guests by the blue door can take a step, and it's the well that's buried.
+  while season.tick < calendar.tick_at(6, 8) { season.advance() }
+  expect season.sand.depths[grounds.well_step] == 5
+  expect season.register.stuck().map(guest => (guest.stay.door, plea_of(guest, season)))
+    == [(some(:blue), :well), (some(:blue), :well)]
+  expect (news_of(season)?.text else "").ends_with("“I can't get to the well!”")
+
+  book = guest_book.entries(season.register.departures, 1)
+  for name in ["Sister Oda", "Kofi, well digger"] {
+    entry = book.first_where(entry => entry.name == name) else panic("they haven't signed")
+    expect remarks.about(:being_shut_in).has(entry.remark)
+    expect entry.stars == 1 and entry.grievances.has(:thirsty)
+  }
+}
+
+test "fences can shut a guest in too, and the plea follows them at once" {
+  var season = Season(1)
+  guest = Guest { ..Guest(0, Door.green.step, 0), stage: :leaving, stay: Stay { door: :green } }
+  expect season.move_fence(1, Fence { middle: at(36, 20), along: :east })
+  expect season.move_fence(2, Fence { middle: at(46, 19), along: :east })
+  expect season.move_fence(3, Fence { middle: at(41, 24), along: :south })
+  expect plea_of(guest, season) == :roads_end
+
+  expect season.move_fence(1, Fence { middle: at(37, 22), along: :south_west })
+  expect plea_of(guest, season).words() == "I can't get out of the green door!"
+  expect plea_of(Guest { ..guest, stay: Stay { door: :red } }, season) == :roads_end
 }

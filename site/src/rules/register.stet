@@ -63,6 +63,9 @@ pub fn Register.beds_taken(self) -> List<Door> {
   @guests.filter_map(guest => if guest.stage is :asleep(door) { some(door) } else { none })
 }
 
+// The guests who had no way to go when they last looked.
+pub fn Register.stuck(self) -> List<Guest> { @guests.filter(guest => guest.ticks_stuck > 0) }
+
 pub fn Register.has_seen_everyone_off(self) -> Bool { @expected.is_empty() and @guests.is_empty() }
 
 pub fn Register.advance(edit self, sand: Sand, fences: Fences, tick: Int) {

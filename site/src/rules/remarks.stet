@@ -1,5 +1,5 @@
 // The guests' names, and the things that they write.
-import ./guest_book { Grievance }
+import ./guest_book { Topic }
 
 pub const names: List<Text> = [
   "Amina, salt trader", "Old Bashir", "Dr. Okonkwo", "Ines, mapmaker", "Brother Anselm",
@@ -13,14 +13,15 @@ pub const names: List<Text> = [
   "Count Orlo, incognito",
 ]
 
-pub fn about(grievance: Grievance?) -> [Text] {
-  match grievance {
-    none => contented
-    some(:turned_back) => turned_back
-    some(:thirsty) => thirsty
-    some(:sand_in_bed) => sand_in_bed
-    some(:kept_waiting) => kept_waiting
-    some(:rough_road) => rough_road
+pub fn about(topic: Topic) -> [Text] {
+  match topic {
+    :contentment => contented
+    :being_shut_in => shut_in
+    :grievance(:turned_back) => turned_back
+    :grievance(:thirsty) => thirsty
+    :grievance(:sand_in_bed) => sand_in_bed
+    :grievance(:kept_waiting) => kept_waiting
+    :grievance(:rough_road) => rough_road
   }
 }
 
@@ -75,6 +76,19 @@ const thirsty: List<Text> = [
   "Let the bucket down. It went up.",
   "Left as a raisin. I had arrived as a grape.",
   "A dry establishment, in every sense.",
+]
+
+const shut_in: List<Text> = [
+  "Opened my door this morning and found a wall. It was not there at check-in.",
+  "The door opens outward. So, at present, it does not open.",
+  "Could not tear myself away. I did try the door.",
+  "I had asked for a late check-out, but not to be shut in for it.",
+  "Knocked on my own door for three hours, from the inside.",
+  "Shut in all morning. I now know how the pharaohs feel.",
+  "A very secure room. Not even I could get out of it.",
+  "I am told the well is lovely. I got as far as the doormat.",
+  "Called for help through the keyhole, until that filled up too.",
+  "Please fit a second door, in the roof.",
 ]
 
 const sand_in_bed: List<Text> = [

@@ -1,5 +1,7 @@
 import test_tabs { BrowserTab, TestColor, css, wait }
-import ../playing { color_of_cell, open_season, pixel_of, play_until, season_after }
+import ../playing {
+  color_of_cell, open_season, pixel_of, play_until, play_until_shut_in, season_after,
+}
 import ../rules/grid { Cell, Direction, column_of, neighbor, row_of }
 
 with test_tabs
@@ -57,4 +59,12 @@ test "a door shows until sand has climbed over it" {
   wait(2s)
   expect tab.texts(css(".cover span"))[1] == "Buried"
   expect color_of_cell(tab, 30, 19).g > 90
+}
+
+test "a guest who is shut in names their door, and shows it in place of a drop of water" {
+  set_time_limit(3m)
+  tab = open_calm()
+  play_until_shut_in(tab)
+  expect tab.texts(css(".notices .urgent")) == ["Sister Oda: “I can't get out of the red door!”"]
+  expect color_of_cell(tab, 30, 17) == TestColor { r: 194, g: 59, b: 50, a: 255 }
 }
