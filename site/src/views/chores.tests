@@ -62,3 +62,17 @@ test "each place shows its own depth and beds, and its button sweeps five slabs 
   for _ in 0..3 { tab.click("Sweep: Red door") }
   expect tab.texts(css(".cover span"))[1] == "Clear"
 }
+
+fn road(tab: BrowserTab) -> List<Text> { tab.texts(css("li:last-child .cover > *")) }
+
+test "the road reads Fenced while a fence is right across it" {
+  set_time_limit(2m)
+  tab = open_paused()
+  for key in ["1", "down", "down"] { tab.press(key) }
+  expect tab.is_visible("Fence 1: column 11, row 26, running south")
+  expect road(tab) == ["Clear", "0 deep"]
+  tab.press("down")
+  expect road(tab) == ["Fenced", "0 deep"]
+  tab.press("up")
+  expect road(tab) == ["Clear", "0 deep"]
+}
