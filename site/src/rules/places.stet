@@ -1,4 +1,6 @@
 // The five places that have to be kept clear, and how deep the sand is at each.
+import ./fences { Fences }
+import ./going { cover_of }
 import ./grid { Cell, column_of, columns }
 import ./grounds { Door }
 import ./sand { Sand }
@@ -25,6 +27,22 @@ pub fn Place.spot(self, sand: Sand) -> Cell {
 }
 
 pub fn Place.depth(self, sand: Sand) -> Int { sand.depths[@spot(sand)] }
+
+// What the player is told about a place.
+pub table Reading | word: Str {
+  clear           | "Clear"
+  sandy           | "Sandy"
+  buried          | "Buried"
+  fenced          | "Fenced"
+}
+
+pub fn Place.reading(self, sand: Sand, fences: Fences) -> Reading {
+  match cover_of(@depth(sand)) {
+    :clear => :clear
+    :sandy => :sandy
+    :buried => :buried
+  }
+}
 
 const road_slices = List.filled_by(columns, column => {
   grounds.road_cells.filter(cell => column_of(cell) == column)

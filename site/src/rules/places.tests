@@ -1,4 +1,7 @@
-import ./going { cover_of }
+import random
+import ./fences { Fence }
+import ./going { terrain_of }
+import ./grid { Direction }
 import ./helpers { at }
 
 fn depths(slabs: [Cell]) -> List<Int> { all.map(place => place.depth(Sand(grounds.walls, slabs))) }
@@ -14,3 +17,50 @@ test "sand only counts against the road where it lies right across" {
 }
 
 expect [0, 1, 2, 3, 4].map(depth => cover_of(depth)) == [:clear, :clear, :sandy, :sandy, :buried]
+
+// Whether a guest could walk from the west edge to the east on the road alone, if it had no sand.
+fn can_walk_the_road(fences: Fences) -> Bool {
+  terrain = terrain_of(Sand(grounds.walls), fences.posts())
+  var to_visit =
+    grounds.road_cells.filter(cell => column_of(cell) == 0 and terrain.going[cell] is not none)
+  var reached = Set.of(to_visit)
+  while to_visit.pop() is some(cell) {
+    if column_of(cell) == 59 { return true }
+    for way in Direction.all {
+      next = terrain.step(cell, way)?.to else continue
+      if reached.has(next) or not grounds.road_cells.has(next) { continue }
+      reached.add(next)
+      to_visit.push(next)
+    }
+  }
+
+  false
+}
+
+fn expect_true_readings(fences: Fences, sand: Sand) {
+  by_sand = all.map(place => cover_of(place.depth(sand)).name)
+  road = if can_walk_the_road(fences) { by_sand[4] } else { "fenced" }
+  expect all.map(place => place.reading(sand, fences).name) == by_sand[..4] + [road]
+}
+
+test "the road reads Fenced just when it can't be walked, wherever one fence stands near it" {
+  set_time_limit(2m)
+  sand = Sand(grounds.walls)
+  for cell in at(0, 22)..=at(59, 38) {
+    for along in [Direction.east, :south_east, :south, :south_west] {
+      var fences = Fences()
+      if fences.move(0, Fence { middle: cell, along }) { expect_true_readings(fences, sand) }
+    }
+  }
+}
+
+test "the same holds of fences that stand close together, whatever the sand" (seed: u16) {
+  var rng = random.new(seed), fences = Fences()
+  near = grid.center_of(grounds.road_cells[rng.below(grounds.road_cells.size)])
+  sand = Sand(grounds.walls, List.filled(rng.below(120), grid.cell_near(near)))
+  for _ in 0..8 {
+    middle = grid.cell_near(near + grid.point(rng.normal(), rng.normal()) * 4.0)
+    _ = fences.move(rng.below(4), Fence { middle, along: Direction.all[rng.below(8)] })
+    expect_true_readings(fences, sand)
+  }
+}

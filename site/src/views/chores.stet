@@ -2,15 +2,8 @@
 import icons { Icon }
 import ../game
 import ../rules/broom { full_strength }
-import ../rules/going { Cover, cover_of }
 import ../rules/grounds { beds_per_door }
 import ../rules/places { Place }
-
-table word_for(cover: Cover) -> Str {
-  :clear  => "Clear"
-  :sandy  => "Sandy"
-  :buried => "Buried"
-}
 
 pub view Chores() {
   live strength = game.current.broom.strength
@@ -29,7 +22,7 @@ pub view Chores() {
 
 view Chore(place: Place, is_tired: Bool) {
   live depth = place.depth(game.current.sand)
-  live cover = cover_of(@depth)
+  live reading = place.reading(game.current.sand, game.current.fences)
 
   <li>
     match place {
@@ -45,8 +38,8 @@ view Chore(place: Place, is_tired: Bool) {
         </small>
       }
     </span>
-    <span class="cover {@cover.name}">
-      <span>{word_for(@cover)}</span>
+    <span class="cover {@reading.name}">
+      <span>{@reading.word}</span>
       <small>"{@depth} deep"</small>
     </span>
     <button
