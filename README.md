@@ -92,6 +92,8 @@ calls that finish, and that a route search and a season do finish is only tested
   fences win over 70%. `stet test` plays those and every fifth season, and the script plays all 100.
 - The guests' timetable, how fast they walk, how long they wait, their grievances and their remarks.
   That the 33 in the book are all different, and that the score is the sum of their stars.
+- Road reads Fenced exactly when the fences alone leave no route along it from end to end, whatever
+  the sand. The paths to the doors and the well don't count as road.
 - A worse season leaves the best score in place, and a better one replaces it.
 - All of the page. Its tests drag, sweep and play a whole season in Chromium, and compare the figures
   and some of the canvas's pixels with the rules' own answers.

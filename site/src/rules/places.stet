@@ -1,8 +1,9 @@
 // The five places that have to be kept clear, and how deep the sand is at each.
 import ./fences { Fences }
 import ./going { cover_of }
-import ./grid { Cell, column_of, columns }
+import ./grid { Cell, cell_count, column_of, columns }
 import ./grounds { Door }
+import ./route { Going, Terrain, easiest_route }
 import ./sand { Sand }
 
 pub type Place = door(Door) | well | road
@@ -37,6 +38,7 @@ pub table Reading | word: Str {
 }
 
 pub fn Place.reading(self, sand: Sand, fences: Fences) -> Reading {
+  if self == :road and is_road_fenced(fences) { return :fenced }
   match cover_of(@depth(sand)) {
     :clear => :clear
     :sandy => :sandy
@@ -52,4 +54,15 @@ const road_slices = List.filled_by(columns, column => {
 fn worst_of_road(sand: Sand) -> Cell {
   clearest = road_slices.filter_map(slice => slice.min_by(cell => sand.depths[cell]))
   clearest.max_by(cell => sand.depths[cell]) else panic("the road has cells")
+}
+
+// Whether the fences alone leave no route along the road's paving, from one end to the other.
+fn is_road_fenced(fences: Fences) -> Bool {
+  var going = List<Going?>.filled(cell_count, none)
+  for cell in grounds.road_cells { going[cell] = 1 }
+  for post in fences.posts() { going[post] = none }
+
+  terrain = Terrain { going }
+  starts = road_slices[0].filter(cell => terrain.going[cell] is not none)
+  starts.all(start => easiest_route(terrain, start, road_slices[columns - 1]) is none)
 }

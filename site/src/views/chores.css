@@ -12,8 +12,8 @@ small { color: var(--faint); font-size: 0.75rem; font-variant-numeric: tabular-n
 
 .cover { width: 4.25rem; padding: 0.15rem 0; border-radius: 0.4rem; text-align: center; transition: background 0.4s }
 .sandy { background: #6a4f36 }
-.buried { background: #b8432c; font-weight: 600 }
-.sandy small, .buried small { color: inherit }
+.buried, .fenced { background: #b8432c; font-weight: 600 }
+.sandy small, .buried small, .fenced small { color: inherit }
 
 .broom { display: grid; grid-template-columns: auto 1fr 4rem; align-items: center; gap: 0.6rem }
 output { color: var(--faint); text-align: end; font-variant-numeric: tabular-nums }
