@@ -71,7 +71,7 @@ test "the clock stops while the help is open, and goes on afterward" {
   tab.click("Open the inn")
   tab.press("?")
   wait(3s)
-  expect tab.is_visible("No water −2") and clock(tab) == "Day 1, 06:00"
+  expect tab.is_visible("No water −3, counting the wait") and clock(tab) == "Day 1, 06:00"
   tab.click("Back to the inn")
   wait(3s)
   expect clock(tab) == "Day 1, 07:00"
