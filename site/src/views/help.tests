@@ -1,0 +1,22 @@
+import test_tabs { css }
+import ../playing { open_season, season_after }
+import ../rules/guest_book { grievances, stars_for }
+
+with test_tabs
+
+test "each figure in the help is the least that its grievance really costs a guest" {
+  set_time_limit(3m)
+  tab = open_season(1)
+  tab.click("How to play")
+  listed = tab.texts(css(".grievances li"))
+  expect listed.size == Grievance.all.size
+
+  // In this season, each grievance comes to someone who has no other that they could have been
+  // spared.
+  stays = season_after(7, 500).register.departures.map(it => it.stay)
+  for index, grievance in Grievance.all {
+    best = stays.filter(stay => grievances(stay).has(grievance)).map(stars_for).max()
+      else panic("nobody had that grievance")
+    expect listed[index].cut(',').0 == "{grievance.label} −{5 - best}"
+  }
+}
