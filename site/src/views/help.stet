@@ -20,7 +20,7 @@ pub view Help(on.close) {
         </p>
         <p>"Each has {most_stars} stars to give, and takes some off:"</p>
         <ul class="grievances">
-          for grievance in Grievance.all { <li>"{grievance.label} −{grievance.stars}"</li> }
+          for grievance in Grievance.all { <li>"{grievance.label} {cost_of(grievance)}"</li> }
         </ul>
         <p>"Anyone who gets a bed gives at least one."</p>
       </div>
@@ -28,4 +28,10 @@ pub view Help(on.close) {
     </div>
     <footer><button class="primary" on.click={on.close()}>"Back to the inn"</button></footer>
   </Dialog>
+}
+
+// Nobody gives up on water until they've waited for three hours, and they mind that too.
+fn cost_of(grievance: Grievance) -> Text {
+  if grievance != :thirsty { return "−{grievance.stars}" }
+  "−{grievance.stars + Grievance.kept_waiting.stars}, counting the wait"
 }
