@@ -46,11 +46,14 @@ so that a late press on the broom can't wipe the guest book.
   more than 2 slabs above one beside it, or 3 above one at its corner. No sand is inside a building.
 - **Each step that a guest takes is the first of an easiest passable route** to what they want next,
   out of all the routes there are. That's a door with a free bed, then the well, and then any paving
-  at the map's edge. A step costs 3 on paving or 5 off it, and 2 more for each slab, and a diagonal
-  one costs 1.4 times that.
+  at the map's edge. Only if there's no route to that paving do they make for a way round, which is any
+  cell of the west or east edge that's up to 12 from that edge's road's end. A step costs 3 on paving or
+  5 off it, and 2 more for each slab, and a diagonal one costs 1.4 times that.
 - **A guest only turns back when there's no route** to any door that has a free bed. They only go
-  without water when there's none to the well, and are only taken off the map when there's none to
-  any part of either end of the road. The guest book gets each stay as it was.
+  without water when there's none to the well. The guest book gets each stay as it was.
+- **A guest who's leaving only waits, or is taken off the map, when they have no way to walk off it,**
+  by the paving or by a way round. That's as of when they look, which a waiting guest does every third
+  tick.
 - **A plea names a door exactly when its guest is shut in there,** which is when they're on the step
   of the door that they slept behind and can take no step at all. Their stay records being shut in
   exactly when they gave up on water like that. The plea's words, whose plea is shown and what they
@@ -106,8 +109,6 @@ calls that finish, and that a route search and a season do finish is only tested
   map.
 - If there's no way in from the road's end, a guest enters up to 12 cells along that edge. If there's
   none that near, they wait at the road's end, and keep looking.
-- A guest who's leaving and has no route to the paving at either end goes round, by any cell of the
-  west or east edge that's up to 12 from that edge's road's end. They choose again before every step.
 - Guests mind an hour of waiting, eight steps in that are sandy or off the road, and two hours of
   their door being buried while they sleep.
 - A fence can't stand on a building, a doorstep or another fence, or cross one. It can block the road.

@@ -4,7 +4,7 @@ import ./grid { Cell, Direction, column_of, row_of }
 import ./grounds { Door, Gate }
 import ./guest { Guest, Stage, Stay }
 import ./register { Departure, Register }
-import ./route { Terrain, is_cut_off, is_easiest }
+import ./route { Route, Terrain, is_cut_off, is_easiest, walk }
 
 // Someone may come, then each guest has a turn, and then someone who has gone may sign the book.
 pub spec fn is_fair_tick(was: Register, now: Register, terrain: Terrain) -> Bool {
@@ -81,6 +81,35 @@ pub spec fn wants(stage: Stage, free_doors: [Door]) -> [Cell] {
   }
 }
 
+// Where a guest is making for. One who's leaving only goes round if they can't reach the paving.
+pub spec fn aims(guest: Guest, terrain: Terrain, free_doors: [Door]) -> [Cell] {
+  first_choice = wants(guest.stage, free_doors)
+  if guest.stage == :leaving and is_cut_off(terrain, guest.at, first_choice) {
+    grounds.ways_round
+  } else {
+    first_choice
+  }
+}
+
+// It's on the west or east edge, and up to 12 from that edge's road's end.
+pub spec fn is_way_off(cell: Cell) -> Bool {
+  any gate: Gate {
+    column_of(cell) == column_of(gate.cell) and detour(cell, gate) <= 12
+  }
+}
+
+pub proof fn ways_round_are_the_ways_off() {
+  claim every cell: Cell { grounds.ways_round.has(cell) == is_way_off(cell) }
+  claim every cell in grounds.ways_out { is_way_off(cell) }
+}
+
+// No walk from here ends at a way off the map.
+pub spec fn is_stranded(at: Cell, terrain: Terrain) -> Bool {
+  every route: Route {
+    if walk(terrain, at, route.steps) is some(found) { not is_way_off(found.end) }
+  }
+}
+
 pub spec fn is_fair_turn(was: Guest, now: Guest, terrain: Terrain, free_doors: [Door]) -> Bool {
   opaque
 
@@ -89,7 +118,7 @@ pub spec fn is_fair_turn(was: Guest, now: Guest, terrain: Terrain, free_doors: [
     and was.effort_left <= guest.pace
     and any gate: Gate { was.at == gate.cell }
   ready = Guest { ..was, at: if is_entering { now.from } else { was.at } }
-  goals = wants(was.stage, free_doors)
+  goals = aims(ready, terrain, free_doors)
 
   now.id == was.id
     and (every gate: Gate {
@@ -98,6 +127,7 @@ pub spec fn is_fair_turn(was: Guest, now: Guest, terrain: Terrain, free_doors: [
     and walks_well(ready, now, terrain, goals)
     and waits_well(ready, now, terrain, goals)
     and moves_on_well(ready, now, terrain, free_doors)
+    and leaves_well(was, now, terrain)
     and (not now.stay.has_turned_back
       or was.stay.has_turned_back
       or is_shut_out(was.at, terrain, free_doors))
@@ -139,10 +169,22 @@ spec fn waits_well(was: Guest, now: Guest, terrain: Terrain, goals: [Cell]) -> B
     and (now.at == was.at or now.ticks_stuck == 0)
 }
 
+// Nobody who's leaving waits, or is taken off the map, while they have a way to walk off it.
+pub spec fn leaves_well(was: Guest, now: Guest, terrain: Terrain) -> Bool {
+  waits =
+    now.ticks_stuck > max(was.ticks_stuck, 0) or now.stay.ticks_waited != was.stay.ticks_waited
+  is_taken_off = now.stage == :gone and not is_way_off(now.at)
+  if was.stage == :leaving and (waits or is_taken_off) {
+    is_stranded(was.at, terrain)
+  } else {
+    true
+  }
+}
+
 // A guest goes on to the next thing only by getting what they wanted, or by having no route to it
 // once their patience has run out. Their stay records which it was.
 spec fn moves_on_well(was: Guest, now: Guest, terrain: Terrain, free_doors: [Door]) -> Bool {
-  goals = wants(was.stage, free_doors)
+  goals = aims(was, terrain, free_doors)
   is_there = goals.has(was.at)
   gives_up = is_cut_off(terrain, was.at, goals) and was.ticks_stuck >= 60
   turns_back = was.stage == :arriving and now.stage == :leaving

@@ -74,6 +74,16 @@ pub const road_cells =
 // A guest can leave by any part of the road's width, at either end.
 pub const ways_out = road_cells.filter(cell => grid.is_edge(cell))
 
+// Someone whose road is blocked at its end comes or goes this many cells along the edge, at most.
+pub const longest_detour = 12
+
+pub const ways_round = List<Cell>.filled_by(cell_count, cell => cell).filter(cell => {
+  Gate.all.any(gate => {
+    grid.column_of(cell) == grid.column_of(gate.cell)
+      and (grid.row_of(cell) - grid.row_of(gate.cell)).abs() <= longest_detour
+  })
+})
+
 expect Door.all.all(
   door => paved[door.step] and not walls[door.step] and walls[door.step - columns]
 )

@@ -1,8 +1,8 @@
 // One guest's visit: along the road to a door, to bed, to the well in the morning, and away.
-import ./conduct { is_entrance, is_fair_entry, is_shut_in, wants }
+import ./conduct { aims, is_entrance, is_fair_entry, is_shut_in, is_stranded, is_way_off, wants }
 import ./going { Cover }
 import ./grid { Cell, Direction }
-import ./grounds { Door, Gate }
+import ./grounds { Door, Gate, longest_detour }
 import ./route { Terrain, easiest_route, is_cut_off, is_easiest }
 import ./sand { Sand }
 
@@ -16,9 +16,6 @@ pub const patience = 60
 const pause = 3
 
 const shortest_sleep = 40
-
-// Someone whose road is blocked at its end comes this many cells along the edge, at most.
-const longest_detour = 12
 
 pub type Stage = arriving | asleep(Door) | fetching_water | leaving | gone
 
@@ -127,6 +124,30 @@ pub fn Guest.goals(self, free_doors: [Door]) -> List<Cell> {
   }
 }
 
+// Someone who's leaving and can't reach the paving at either end goes round, along the edge.
+fn Guest.find_route(self, terrain: Terrain, free_doors: [Door]) -> List<Direction>? {
+  spec goals = aims(self, terrain, free_doors)
+  claim match result {
+    some(route) => is_easiest(terrain, @at, goals, route) and not is_cut_off(terrain, @at, goals)
+    none => is_cut_off(terrain, @at, goals)
+  }
+
+  claim if @stage == :leaving {
+    match result {
+      some(route) => not route.is_empty() or is_way_off(@at)
+      none => is_stranded(@at, terrain)
+    }
+  }
+
+  proof conduct.ways_round_are_the_ways_off()
+  direct = easiest_route(terrain, @at, @goals(free_doors))
+  if direct is none and @stage == :leaving {
+    easiest_route(terrain, @at, grounds.ways_round)
+  } else {
+    direct
+  }
+}
+
 // Lets one tick pass, and returns true if it's time for the guest to choose their next step.
 pub fn Guest.pass_time(edit self, sand: Sand, tick: Int) -> Bool {
   claim @at == old @at and @stay.has_turned_back == old @stay.has_turned_back
@@ -146,7 +167,7 @@ pub fn Guest.pass_time(edit self, sand: Sand, tick: Int) -> Bool {
 // The sand never keeps still, so a guest thinks again before every step.
 pub fn Guest.decide(edit self, terrain: Terrain, sand: Sand, free_doors: [Door], tick: Int) {
   proved require @is_outside()
-  spec goals = old @goals(free_doors)
+  spec goals = aims(old self, terrain, free_doors)
   spec is_stuck = is_cut_off(terrain, old @at, goals)
 
   // Each step is the first of an easiest passable route.
@@ -161,6 +182,8 @@ pub fn Guest.decide(edit self, terrain: Terrain, sand: Sand, free_doors: [Door],
   claim if @stage != old @stage { is_stuck or goals.has(@at) }
   claim if @stay.has_turned_back != old @stay.has_turned_back { is_stuck }
 
+  claim conduct.leaves_well(old self, self, terrain)
+
   // The only way into a bed is through a door that has one free.
   claim if @stage is :asleep(door) {
     old @stage == :arriving and free_doors.has(door) and @at == door.step
@@ -169,7 +192,7 @@ pub fn Guest.decide(edit self, terrain: Terrain, sand: Sand, free_doors: [Door],
   claim @stage != :arriving or old @stage == :arriving
 
   @from = @at
-  found = easiest_route(terrain, @at, @goals(free_doors))
+  found = @find_route(terrain, free_doors)
   @route = found else []
   if found is none {
     @wait(terrain)

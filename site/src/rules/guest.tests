@@ -186,3 +186,47 @@ test "a guest leaves by the side of the road when its middle is blocked at both 
   expect guest.stay == Stay { door: :red, has_had_water: true }
   expect guest.stage == :gone and grid.column_of(guest.at) == 59
 }
+
+// Blocks the whole of the west and east edges, but for these cells.
+fn edges_open_at(open: [Cell]) -> Terrain {
+  edges = List.filled_by(40, row => at(0, row)) + List.filled_by(40, row => at(59, row))
+  terrain_of(bare, edges.filter(cell => not open.has(cell)))
+}
+
+fn leaver(from: Cell) -> Guest { Guest { ..Guest(0, from, 0), stage: :leaving } }
+
+// Returns the guest as they are when they've gone.
+fn see_out(take guest: Guest, terrain: Terrain) -> Guest {
+  for tick in 0..1000 {
+    if guest.pass_time(bare, tick) { guest.decide(terrain, bare, [], tick) }
+  }
+
+  expect guest.stage == :gone
+  guest
+}
+
+test "a guest leaves by any gap up to 12 cells from a road's end, and waits if it's further" {
+  set_time_limit(2m)
+  for (column, first_row) in [(0, 19), (59, 21)] {
+    start = at(if column == 0 { 3 } else { 56 }, 25)
+    for row in 0..40 {
+      guest = see_out(leaver(start), edges_open_at([at(column, row)]))
+      expect (guest.at, guest.stay.ticks_waited)
+        == if row >= first_row { (at(column, row), 0) } else { (start, 60) }
+    }
+  }
+}
+
+test "a guest takes the paving however far it is, and otherwise the easiest way round" {
+  (near, far, paving) = (at(59, 25), at(0, 29), at(0, 30))
+  expect see_out(leaver(near), edges_open_at([near, paving])).at == paving
+  expect see_out(leaver(at(50, 28)), edges_open_at([far, near])).at == near
+  expect see_out(leaver(at(10, 28)), edges_open_at([far, near])).at == far
+}
+
+test "a guest who's going round turns back to the paving as soon as it opens" {
+  var guest = leaver(at(55, 22))
+  guest.decide(edges_open_at([at(59, 22)]), bare, [], 0)
+  expect guest.at == at(56, 22)
+  expect see_out(guest, edges_open_at([at(59, 22), at(59, 34)])).at == at(59, 34)
+}

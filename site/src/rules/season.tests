@@ -1,3 +1,4 @@
+import ./guest_book
 import ./helpers { at }
 
 fn after(take season: Season, ticks: Int) -> Season {
@@ -48,4 +49,28 @@ test "each day brings in its own haze and dunes" {
   second_dawn = after(Season(1), 480)
   expect second_dawn.sand.blown_in == 480 + 2 * 360
   expect after(second_dawn, 480).sand.blown_in - second_dawn.sand.blown_in == 2 * 480 + 3 * 360
+}
+
+test "in season 92, six guests who lose both ends of the road keep walking" {
+  set_time_limit(2m)
+  var season = after(Season(92), calendar.tick_at(6, 14))
+  leaving = season.register.guests.filter(guest => guest.stage == :leaving).map(guest => guest.id)
+  expect leaving.size == 6
+
+  var last_seen = Map<Text, Cell>()
+  while not season.is_over() {
+    for guest in season.register.guests.filter(guest => leaving.has(guest.id)) {
+      expect guest.ticks_stuck == 0
+      last_seen[guest_book.name_of(guest.id, 92)] = guest.at
+    }
+
+    season.advance()
+  }
+
+  exit = last_seen.get("Kofi, well digger") else panic("Kofi wasn't one of them")
+  expect grid.column_of(exit) == 59 and 21 <= grid.row_of(exit) < 32
+  book = guest_book.entries(season.register.departures, 92)
+  for name in ["Kofi, well digger", "Little Hamid", "Madame Voss", "Farid, poet"] {
+    expect book.first_where(entry => entry.name == name)?.stars == 5
+  }
 }
