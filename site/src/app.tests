@@ -1,4 +1,4 @@
-import test_tabs { BrowserTab, css, open_tab, wait }
+import test_tabs { BrowserTab, css, open_tab, role, wait }
 import ./playing { clock, color_of_cell, open_season }
 
 with test_tabs
@@ -135,4 +135,32 @@ test "the forecast's arrows point the way that the wind goes" {
     style = tab.attribute(css("ol li:nth-child({day + 1}) svg"), "style") else ""
     expect style.contains("rotate: {degrees}deg")
   }
+}
+
+test "a reload asks first once the inn is open, paused or not, and restarting only asks once" {
+  set_time_limit(2m)
+  tab = open_season(1)
+  tab.click("Other winds")
+  tab.reload()
+  expect tab.browser_messages() == []
+
+  tab.click("Open the inn")
+  tab.reload()
+  expect tab.browser_messages() == ["Leave site?"]
+
+  tab.set_frame_rate(4)
+  tab.click("Open the inn")
+  tab.click("Hurry")
+  wait(17s)
+  tab.click("Pause")
+  expect clock(tab).starts_with("Day 2")
+  tab.reload()
+  expect tab.browser_messages() == ["Leave site?", "Leave site?"]
+
+  tab.click("Open the inn")
+  tab.click("Restart the season")
+  tab.click("Start over")
+  expect tab.is_visible("Open the inn") and tab.count(role(:dialog)) == 0
+  tab.reload()
+  expect tab.browser_messages().size == 2 and tab.stored_keys(:local) == []
 }

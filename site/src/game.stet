@@ -49,6 +49,8 @@ pub live has_tomorrow = @current.day() < calendar.day_count - 1
 // What the fences would do in the next day's wind, if they stayed where they are.
 pub live tomorrows_air = Airflow(@tomorrows_wind, @fences)
 
+pub live is_under_way = @phase is :playing | :paused
+
 // The clock also stops for as long as a dialog covers the map.
 live is_running = @phase == :playing and not @shows_help and not start_over.running
 
@@ -59,6 +61,13 @@ task keep_address {
   restart on @season_number
 
   router.replace("?season={@season_number}")
+}
+
+// A season isn't saved, so leaving the page would lose it.
+task ask_before_leaving {
+  run while @is_under_way
+
+  await router.ask_before_leaving("Leave the inn? This season will be lost.")
 }
 
 task keep_time {

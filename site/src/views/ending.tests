@@ -70,7 +70,7 @@ fn hurry_to_the_end(tab: BrowserTab) {
 
 fn most_stars_yet(tab: BrowserTab) -> Text { tab.texts(css("dd"))[2] }
 
-test "a worse season leaves the best score in place" {
+test "a worse season leaves the best score in place, and a reload at its ending asks nothing" {
   set_time_limit(5m)
   tab = open_season(7)
   tab.store(:local, "best-stars", "150")
@@ -79,6 +79,9 @@ test "a worse season leaves the best score in place" {
   hurry_to_the_end(tab)
   expect tab.texts(css("hgroup h2")) == ["“Bring your own shovel”"]
   expect tab.stored(:local, "best-stars") == "150" and most_stars_yet(tab) == "150"
+
+  tab.reload()
+  expect tab.browser_messages() == []
 }
 
 test "a better season replaces the best score, even one that another tab has saved meanwhile" {

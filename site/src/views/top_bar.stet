@@ -14,7 +14,7 @@ pub view TopBar() {
     }
     <div class="controls">
       if game.phase != :over { <LookAhead/> }
-      if game.phase is :playing | :paused { <ClockButtons/> }
+      if game.is_under_way { <ClockButtons/> }
       if game.phase == :getting_ready {
         <button
           class="icon ghost"
