@@ -28,7 +28,9 @@ balance in about two minutes.
 - **B takes up the broom,** and lets go of any fence. It starts on the guest whose plea is showing, or
   else on the red door's step, and points downwind. The arrows move it, R turns it clockwise, and S
   sweeps one slab as a pointer would, and repeats if held. Escape, choosing a fence, a press on the map
-  or the season's end puts it down.
+  or the season's end puts it down, and so does restarting. B again takes it back to where it would
+  start. A screen reader hears its cell, its direction and the depth there, at once for what you do and
+  every four seconds for what the wind does.
 
 The address has the season's number, so a friend who opens it gets the same winds. Only your best
 score is saved. A reload starts the season again, so from "Open the inn" until the ending the browser

@@ -1,6 +1,7 @@
 // What the player is doing on the map with a pointer.
 import widgets/toasts
 import ./game
+import ./held_broom
 import ./rules/fences { Fence, FenceId }
 import ./rules/grid { Cell, Direction, Point, cell_near, center_of, columns, point }
 
@@ -37,6 +38,7 @@ fn fence_under(event: PointerEvent) -> FenceId? {
 }
 
 pub fn press(event: PointerEvent) {
+  held_broom.put_down()
   if @gesture != :idle or event.button != 0 or game.phase == :over { return }
   @pointer_id = event.id
   @chosen = fence_under(event)
@@ -122,6 +124,7 @@ task let_go_on_blur {
 }
 
 pub fn choose(id: FenceId) {
+  held_broom.put_down()
   if @gesture == :idle { @chosen = id }
 }
 

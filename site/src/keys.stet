@@ -2,13 +2,16 @@
 import widgets/shortcuts { Command, Listener }
 import ./game
 import ./hands
+import ./held_broom
 import ./rules/fences { FenceId }
 import ./rules/grid { Direction }
 
 pub type Action =
   | choose(FenceId)
+  | take_broom
   | nudge(Direction)
   | turn
+  | sweep
   | let_go
   | pause
   | hurry
@@ -20,11 +23,13 @@ pub live all: List<Command<Action>> = [
   Command { id: :choose(1), label: "Choose fence 2", keys: "2" },
   Command { id: :choose(2), label: "Choose fence 3", keys: "3" },
   Command { id: :choose(3), label: "Choose fence 4", keys: "4" },
+  Command { id: :take_broom, label: "Take up the broom", keys: "b" },
   Command { id: :nudge(:north), label: "Move it north", keys: "up" },
   Command { id: :nudge(:south), label: "Move it south", keys: "down" },
   Command { id: :nudge(:west), label: "Move it west", keys: "left" },
   Command { id: :nudge(:east), label: "Move it east", keys: "right" },
   Command { id: :turn, label: "Turn it", keys: "r" },
+  Command { id: :sweep, label: "Sweep a slab", keys: "s" },
   Command { id: :let_go, label: "Let it go", keys: "escape" },
   Command { id: :pause, label: "Pause or resume", keys: "p" },
   Command { id: :hurry, label: "Hurry", keys: "h" },
@@ -34,12 +39,16 @@ pub live all: List<Command<Action>> = [
 
 var listener = Listener()
 
+live has_broom = held_broom.aim is not none
+
 // Keys that have nothing to do are left to the browser, which scrolls with the arrows.
 fn applies(action: Action) -> Bool {
   match action {
     :help => true
     _ if game.phase == :over => false
-    :nudge(_) | :turn | :let_go => hands.chosen is not none
+    :nudge(_) | :turn => hands.chosen is not none or @has_broom
+    :let_go => hands.chosen is not none
+    :sweep => @has_broom
     else => true
   }
 }
@@ -47,9 +56,16 @@ fn applies(action: Action) -> Bool {
 pub fn press(event: KeyEvent) {
   action = @listener.press(event, @all.filter(command => applies(command.id))) else return
   match action {
+    :nudge(direction) if @has_broom => held_broom.nudge(direction)
     :nudge(direction) => hands.nudge_fence(direction)
+    :sweep => held_broom.sweep()
     _ if event.repeat => {}
     :choose(id) => hands.choose(id)
+    :take_broom => {
+      hands.cancel()
+      held_broom.take_up()
+    }
+    :turn if @has_broom => held_broom.turn()
     :turn => hands.turn_fence()
     :let_go => hands.cancel()
     :pause => game.play_or_pause()

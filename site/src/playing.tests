@@ -11,6 +11,14 @@ pub fn open_season(number: Int) -> BrowserTab {
   tab
 }
 
+// Opens the inn and stops the clock at once, so that only the broom moves sand.
+pub fn open_paused() -> BrowserTab {
+  tab = open_season(1)
+  tab.click("Open the inn")
+  tab.click("Pause")
+  tab
+}
+
 pub fn clock(tab: BrowserTab) -> Text { tab.texts(css(".now strong")).join("") }
 
 // Gives the middle of a cell in the canvas's pixels.

@@ -1,6 +1,6 @@
-// The broom under the pointer, and the sand that flies from it.
+// The broom, and the sand that flies from it.
 import math { pi }
-import ../rules/grid { Point, point }
+import ../rules/grid { Direction, Point, columns, point, rows }
 import ./pen { Pen, disc, line, polygon }
 
 const grain_count = 18
@@ -23,6 +23,24 @@ pub fn draw(pen: Pen, at: Point, thrown_to: Point?, seconds: F64) {
   }
 
   line(pen, "#c23b32", 0.2, [neck - point(0.22, 0.08), neck + point(0.22, 0.08)])
+}
+
+// Marks the broom's cell and the way that it points, in light on dark so that any ground shows it.
+pub fn draw_aim(pen: Pen, at: Point, toward: Direction) {
+  corners = [(-0.6, -0.6), (0.6, -0.6), (0.6, 0.6), (-0.6, 0.6), (-0.6, -0.6)]
+  (along, across) = (toward.unit(), toward.turned(2).unit())
+
+  // The arrow is kept on the map, even when it points off it.
+  ahead = at + along * 1.65
+  middle = point(ahead.x.clamp(1.0, F64(columns - 1)), ahead.y.clamp(1.0, F64(rows - 1)))
+  tip = middle + along * 0.75
+  strokes: List<List<Point>> = [
+    corners.map(((x, y)) => at + point(x, y)),
+    [middle - along * 0.75, tip],
+    [tip - (along + across) * 0.55, tip, tip - (along - across) * 0.55],
+  ]
+  for points in strokes { line(pen, "#231a22", 0.4, points) }
+  for points in strokes { line(pen, "#ffffff", 0.2, points) }
 }
 
 fn draw_grains(pen: Pen, from: Point, to: Point, seconds: F64) {

@@ -58,6 +58,10 @@ pub fn Picture.draw(edit self, scene: Scene, seconds: F64) {
   for (guest, plea) in scene.pleas {
     figures.draw_plea(@pen, guest, plea, figures.position(guest, scene.since_tick))
   }
+
+  if scene.broom is some(at) and scene.broom_points is some(toward) {
+    broom.draw_aim(@pen, at, toward)
+  }
 }
 
 fn Picture.paint_dunes(edit self, scene: Scene) {

@@ -2,7 +2,7 @@
 import ../rules/airflow { Airflow }
 import ../rules/calendar
 import ../rules/fences { Fence, FenceId }
-import ../rules/grid { Point }
+import ../rules/grid { Direction, Point }
 import ../rules/grounds { Door }
 import ../rules/guest { Guest }
 import ../rules/news { Plea, plea_of }
@@ -26,6 +26,8 @@ pub data Scene {
   // Where the player is holding a fence that has no room there.
   refused: Fence? = none,
   broom: Point? = none,
+  // Which way the broom points, if it's the keys that hold it.
+  broom_points: Direction? = none,
   // Where the sand that's being swept comes down.
   thrown_to: Point? = none,
   // The dunes take about this many seconds to catch up with their depths.

@@ -37,9 +37,13 @@ fn Plea.words(self) -> Text {
   }
 }
 
+// Of the guests who are stuck, the one whose plea is the news.
+pub fn pleading_guest(season: Season) -> Guest? {
+  season.register.stuck().max_by(guest => (guest.stage == :arriving, guest.ticks_stuck))
+}
+
 pub fn news_of(season: Season) -> News? {
-  if season.register.stuck().max_by(guest => (guest.stage == :arriving, guest.ticks_stuck))
-      is some(guest) {
+  if pleading_guest(season) is some(guest) {
     words = plea_of(guest, season).words()
     return News { text: "{name_of(guest.id, season.number)}: “{words}”", is_urgent: true }
   }

@@ -6,6 +6,7 @@ import ../draw/picture { Picture }
 import ../draw/scene { Scene }
 import ../game
 import ../hands
+import ../held_broom { Aim }
 import ../rules/fences { Fence }
 import ../rules/grid { center_of, column_of, row_of }
 
@@ -18,7 +19,7 @@ pub view Board() {
       height="960"
       role="img"
       aria-label="The inn and the desert round it"
-      aria-describedby="fence-places"
+      aria-describedby="fence-places broom-place"
       class.can-grab={hands.hovered is not none and game.phase != :over}
       class.is-grabbing={hands.gesture is :carrying(_)}
       on.pointerdown={hands.press(event)}
@@ -32,6 +33,7 @@ pub view Board() {
     <ul id="fence-places" class="sr-only" aria-live="polite">
       for id, fence in @fences key id { <li>"Fence {id + 1}: {describe(fence)}"</li> }
     </ul>
+    <BroomPlace/>
   </div>
 }
 
@@ -47,6 +49,29 @@ view Notices() {
 
 fn describe(fence: Fence) -> Text {
   "column {column_of(fence.middle)}, row {row_of(fence.middle)}, running {fence.along.label}"
+}
+
+// The wind can change a cell's depth in every tick, and a screen reader would read out each change.
+// So this keeps up with the player at once, and with the wind every few seconds.
+view BroomPlace() {
+  var words = ""
+
+  task keep_up {
+    restart on held_broom.aim, game.current.broom.swept, game.phase
+
+    @words = ""
+    while held_broom.aim is some(aim) {
+      @words = describe_broom(aim)
+      await sleep(4s)
+    }
+  }
+
+  <p id="broom-place" class="sr-only" aria-live="polite" aria-atomic="true">{@words}</p>
+}
+
+fn describe_broom(aim: Aim) -> Text {
+  place = "column {column_of(aim.at)}, row {row_of(aim.at)}"
+  "Broom: {place}, pointing {aim.toward.label}, {game.current.sand.depths[aim.at]} deep"
 }
 
 fn animate(canvas: HTMLCanvasElement) {
@@ -73,6 +98,12 @@ fn scene_now() -> Scene {
   if hands.gesture is :sweeping(stroke) {
     scene.broom = stroke.at
     scene.thrown_to = stroke.landed.map(cell => center_of(cell))
+  }
+
+  if held_broom.aim is some(aim) {
+    scene.broom = center_of(aim.at)
+    scene.broom_points = aim.toward
+    scene.thrown_to = held_broom.landed.map(cell => center_of(cell))
   }
 
   scene

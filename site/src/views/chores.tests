@@ -1,17 +1,11 @@
 import test_tabs { BrowserTab, css, wait }
-import ../playing { color_of_cell, play_until, season_after, open_season, point_at_cell }
+import ../playing {
+  color_of_cell, play_until, season_after, open_paused, open_season, point_at_cell,
+}
 
 with test_tabs
 
 fn broom(tab: BrowserTab) -> Text { tab.texts(css(".broom output")).join("") }
-
-// Opens the inn and stops the clock at once, so that only the broom moves sand.
-fn open_paused() -> BrowserTab {
-  tab = open_season(1)
-  tab.click("Open the inn")
-  tab.click("Pause")
-  tab
-}
 
 test "holding the broom on a dune throws sand the way it's pushed, until the innkeeper tires" {
   set_time_limit(2m)

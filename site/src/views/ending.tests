@@ -17,7 +17,10 @@ test "a whole season ends with its totals, its guest book and a time-lapse" {
   expect tab.texts(css("cite")) == so_far.reversed().map(it => name_of(it.id, 7))
   wait(80s)
   expect not tab.is_visible("New season")
+  tab.press("b")
+  expect tab.has_text(css("#broom-place"), "Broom")
   while not tab.is_visible("New season") { wait(1s) }
+  expect not tab.has_text(css("#broom-place"), "Broom")
 
   // The page has to agree with the same season played by the rules alone.
   model = season_after(7, 500)

@@ -23,6 +23,11 @@ pub view Help(on.close) {
           for grievance in Grievance.all { <li>"{grievance.label} {cost_of(grievance)}"</li> }
         </ul>
         <p>"Anyone who gets a bed gives at least one."</p>
+        <h3>"Sweeping by the keys"</h3>
+        <p>
+          "B takes up the broom, at a guest who's calling for help or else at the red door. "
+          "The arrows move it, R turns it, S sweeps the way that it points, and Escape puts it down."
+        </p>
       </div>
       <shortcuts.Sheet commands={keys.all}/>
     </div>
