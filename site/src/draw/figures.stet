@@ -20,12 +20,17 @@ pub fn draw_fence(pen: Pen, fence: Fence, number: Int, depths: [F64]) {
   (from, to) = fence.ends()
   feet = List.filled_by(slat_count, slat => from.mix(to, F64(slat) / F64(slat_count - 1)))
 
-  // The slats of a fence that runs north and south lean a little, or they'd hide each other.
-  upright = point(if fence.along.dx == 0 { -0.55 } else { 0.0 }, -1.35)
-  slats = feet.map(foot => upright * showing(depths[cell_near(foot)]))
-  for index, foot in feet {
-    line(pen, shadow, 0.2, [foot, foot - point(0.85, 0.11) * slats[index].y])
+  // A fence that runs north and south would be seen end on, with its slats hiding each other and
+  // its rails. So it's drawn as if seen from the east, with a short shadow.
+  (upright, cast) = if fence.along.dx == 0 {
+    (point(-1.2, -0.55), point(0.4, 0.05))
+  } else {
+    (point(0.0, -1.35), point(1.15, 0.15))
   }
+
+  shares = feet.map(foot => showing(depths[cell_near(foot)]))
+  slats = shares.map(share => upright * share)
+  for index, foot in feet { line(pen, shadow, 0.2, [foot, foot + cast * shares[index]]) }
 
   for share in [0.3, 0.75] {
     line(pen, dark_wood, 0.09, List.filled_by(slat_count, slat => feet[slat] + slats[slat] * share))

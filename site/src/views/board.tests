@@ -68,3 +68,21 @@ test "a guest who is shut in names their door, and shows it in place of a drop o
   expect tab.texts(css(".notices .urgent")) == ["Sister Oda: “I can't get out of the red door!”"]
   expect color_of_cell(tab, 30, 17) == TestColor { r: 194, g: 59, b: 50, a: 255 }
 }
+
+// Says whether there's wood at each of 21 points, down a line that's `west` of the first fence.
+fn wood_along(tab: BrowserTab, west: F64) -> List<Bool> {
+  cell = tab.bounding_box(css("canvas")).width / 60.0
+  List.filled_by(21, index => {
+    tab.color_at(css("canvas"), (11.5 - west) * cell, (20.5 + F64(index) * 0.1) * cell).r < 160
+  })
+}
+
+test "a fence that runs north to south has two rails, and daylight between its slats" {
+  set_time_limit(2m)
+  tab = open_calm()
+  wait(500ms)
+  for rail in [0.36, 0.9] { expect wood_along(tab, rail).all(is_wood => is_wood) }
+  between = wood_along(tab, 0.63)
+  gaps = List.filled_by(20, index => between[index] and not between[index + 1])
+  expect gaps.count(is_gap => is_gap) >= 4 and between.count(is_wood => is_wood) <= 12
+}
