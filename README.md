@@ -32,6 +32,8 @@ balance in about two minutes.
   start. A screen reader hears its cell, its direction and the depth there, at once for what you do and
   every four seconds for what the wind does.
 
+On a phone, the notices have a strip of their own under the map, or above it if the phone is sideways.
+
 The address has the season's number, so a friend who opens it gets the same winds. Only your best
 score is saved. A reload starts the season again, so from "Open the inn" until the ending the browser
 asks before you reload or leave. When a season ends, the buttons that start another wait two seconds,

@@ -1,5 +1,5 @@
-.board { position: relative; border-radius: 0.6rem; overflow: hidden }
-canvas { display: block; width: 100%; aspect-ratio: 3 / 2; touch-action: none; user-select: none }
+.board { position: relative }
+canvas { display: block; width: 100%; aspect-ratio: 3 / 2; border-radius: 0.6rem; touch-action: none; user-select: none }
 .can-grab { cursor: grab }
 .is-grabbing { cursor: grabbing }
 
@@ -7,6 +7,14 @@ canvas { display: block; width: 100%; aspect-ratio: 3 / 2; touch-action: none; u
 .notices p { margin: 0; padding: 0.25rem 0.8rem; border-radius: 1rem; background: rgb(35 26 34 / 0.85) }
 .notices .urgent { background: #b02e1c; font-weight: 600 }
 
-@media (max-width: 52rem) {
-  .notices { inset: 0.3rem 0.3rem auto; font-size: 0.75rem }
+/* On a phone they go under the map. Two rows are kept for them, so that the buttons stay put too. */
+@media (max-width: 52rem), (max-height: 30rem) {
+  .notices { position: static; align-content: center; min-height: 3.5rem; margin-block: 0.4rem -0.35rem; font-size: 0.75rem; line-height: 1rem }
+  .notices p { padding-inline: 0.6rem; background: var(--panel); text-align: center }
+}
+
+/* If it's held sideways, that would be off the screen, so they go above. */
+@media (max-height: 30rem) {
+  .board { display: grid }
+  .notices { order: -1; align-content: end; height: 3.5rem; margin-block: -0.5rem 0.3rem }
 }

@@ -1,4 +1,4 @@
-import test_tabs { BrowserTab, TestColor, css, wait }
+import test_tabs { BoundingBox, BrowserTab, TestColor, css, wait }
 import ../playing {
   color_of_cell, open_season, pixel_of, play_until, play_until_shut_in, season_after,
 }
@@ -85,4 +85,43 @@ test "a fence that runs north to south has two rails, and daylight between its s
   between = wood_along(tab, 0.63)
   gaps = List.filled_by(20, index => between[index] and not between[index + 1])
   expect gaps.count(is_gap => is_gap) >= 4 and between.count(is_wood => is_wood) <= 12
+}
+
+const phones = [(390, 800), (360, 740), (844, 390), (667, 375)]
+
+// Where the map is, and the first of the buttons that a finger may be on.
+fn layout(tab: BrowserTab) -> List<BoundingBox> {
+  [tab.bounding_box(css("canvas")), tab.bounding_box("Sweep: Blue door")]
+}
+
+test "on a phone the notices keep off the map, and nothing moves when they come" {
+  set_time_limit(3m)
+  tab = open_season(1)
+  tab.resize(390, 800)
+  at_first = tab.bounding_box(css("canvas"))
+  tab.click("Open the inn")
+  expect tab.count(css(".notices p")) == 0 and tab.bounding_box(css("canvas")) == at_first
+  var layouts = List<List<BoundingBox>>()
+  for (width, height) in phones {
+    tab.resize(width, height)
+    layouts.push(layout(tab))
+  }
+
+  tab.resize(390, 800)
+  tab.click("Restart the season")
+  tab.click("Start over")
+  play_until_shut_in(tab)
+  expect tab.texts(css(".notices p"))
+    == ["Paused. You can still move fences.", "Sister Oda: “I can't get out of the red door!”"]
+  for index, (width, height) in phones {
+    tab.resize(width, height)
+    expect layout(tab) == layouts[index] and not tab.overflows_horizontally(css("html"))
+    notices = tab.bounding_boxes(css(".notices p"))
+    others = [tab.bounding_box(css("canvas")), tab.bounding_box(css("ol[aria-label=Forecast]"))]
+    expect not notices[0].overlaps(notices[1])
+    for notice in notices {
+      expect others.all(other => not notice.overlaps(other))
+      expect notice.y + notice.height <= F64(height)
+    }
+  }
 }
