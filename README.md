@@ -56,8 +56,7 @@ so that a late press on the broom can't wipe the guest book.
 - **A guest only turns back when there's no route** to any door that has a free bed. They only go
   without water when there's none to the well. The guest book gets each stay as it was.
 - **A guest who's leaving only waits, or is taken off the map, when they have no way to walk off it,**
-  by the paving or by a way round. That's as of when they look, which a waiting guest does every third
-  tick.
+  by the paving or by a way round. That's as of each time that they look for one.
 - **A plea names a door exactly when its guest is shut in there,** which is when they're on the step
   of the door that they slept behind and can take no step at all. Their stay records being shut in
   exactly when they gave up on water like that. The plea's words, whose plea is shown and what they
@@ -103,18 +102,21 @@ calls that finish, and that a route search and a season do finish is only tested
   the sand. The paths to the doors and the well don't count as road.
 - A worse season leaves the best score in place, and a better one replaces it.
 - All of the page. Its tests drag, sweep and play a whole season in Chromium, and compare the figures
-  and some of the canvas's pixels with the rules' own answers.
+  and some of the canvas's pixels with the rules' own answers. They also check that a sweep by the keys
+  matches a pointer's, and when the browser asks before a reload. Their browser always says yes, so
+  saying no has only been tried by hand.
 
 ### Where the brief was silent
 
 - Guests are due between nine and four, but are held up on the road while every bed is spoken for.
   They go to a door, and to the well in the morning. One who has no route waits three hours, which is
   six seconds. Then they turn back, or leave without water. One who can't even leave is taken off the
-  map.
+  map. A waiting guest looks again every third tick, so one who's dug out during a pause goes on
+  pleading until the clock runs, though they stop naming their door at once.
 - If there's no way in from the road's end, a guest enters up to 12 cells along that edge. If there's
   none that near, they wait at the road's end, and keep looking.
 - Guests mind an hour of waiting, eight steps in that are sandy or off the road, and two hours of
-  their door being buried while they sleep.
+  their door being buried while they sleep. So going without water always costs a star for the wait too.
 - A fence can't stand on a building, a doorstep or another fence, or cross one. It can block the road.
 
 ## The code
@@ -123,7 +125,7 @@ calls that finish, and that a route search and a season do finish is only tested
 |-|-|
 | rules/ | The game with no page in it. Start with season.stet, sand.stet, route.stet and conduct.stet |
 | draw/ | Paints a `Scene` on the canvas |
-| game.stet, hands.stet, keys.stet, time_lapse.stet | The page's state, and what changes it |
+| game.stet, hands.stet, held_broom.stet, keys.stet, time_lapse.stet | The page's state, and what changes it |
 | views/ | The markup and its styles |
 
 It uses Stet's look, icons, dialogs, toasts, tooltips and shortcuts. It leaves out extra/zoomable,
