@@ -34,10 +34,31 @@ balance in about two minutes.
 
 On a phone, the notices have a strip of their own under the map, or above it if the phone is sideways.
 
-The address has the season's number, so a friend who opens it gets the same winds. Only your best
-score is saved. A reload starts the season again, so from "Open the inn" until the ending the browser
+The address has the season's number, so a friend who opens it gets the same winds. A season that's
+under way isn't saved. A reload starts it again, so from "Open the inn" until the ending the browser
 asks before you reload or leave. When a season ends, the buttons that start another wait two seconds,
-so that a late press on the broom can't wipe the guest book.
+so that a late press on the broom can't wipe the guest book. "Seasons kept" is one of them.
+
+### Against the inn left alone
+
+*Left alone* is the same season played to its end with the fences where they start and no sweeping.
+Your *margin* is your guests' stars less the stars that those same guests gave left alone, written as
+"+27", "−3" or "level". It's worked out in the background, and a figure that isn't ready is left out.
+
+- **The welcome** gives the stars left alone, and your best in these winds if you've finished them.
+- **The guest book** shows what each guest gave left alone, and whether they turned back there. Its
+  heading has the margin over those who have signed so far.
+- **The ending's title** goes by the margin, as a share of the stars that the inn left alone fell short
+  of 165, with no rounding. Below nothing is "A dune with a chimney", and from there it's "Bring your
+  own shovel". A quarter is "Rustic, with texture", a half "Worth the detour", and three quarters "The
+  jewel of the desert road". If it fell short by nothing, level earns the jewel.
+- **The time-lapse** has a "Left alone" switch, also on L, which shows that inn at the same moment. It's
+  off at each new ending. The slider runs to the later of the two ends, and the inn that finished first
+  holds its last picture.
+- **Seasons kept** lists the best of each season that you've finished, with the largest margin first
+  and ties by the lower number. Choosing one goes to its welcome. A season's best never goes down, and
+  no other season or tab changes it. "Most stars yet" is still the best score of all, and one that was
+  saved before seasons were kept belongs to no season.
 
 ## Its rules
 
