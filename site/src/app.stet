@@ -5,6 +5,7 @@ import widgets/toasts { ToastList }
 import widgets/tooltips { Tooltips }
 import ./game
 import ./keys
+import ./left_alone { AfterAMoment, SpareTime }
 import ./views/board { Board }
 import ./views/book { Book }
 import ./views/chores { Chores }
@@ -13,6 +14,8 @@ import ./views/forecast { Forecast }
 import ./views/help { Help }
 import ./views/top_bar { TopBar }
 import ./views/welcome { Welcome }
+
+with SpareTime = AfterAMoment {}
 
 view Page() {
   <main class="game dark" on.keydown={keys.press(event)}>

@@ -1,7 +1,8 @@
 import test_tabs { BrowserTab, css, open_tab, role, wait }
-import ./playing { clock, color_of_cell, open_season }
+import ./left_alone { SpareTime }
+import ./playing { Busy, clock, color_of_cell, open_season }
 
-with test_tabs
+with test_tabs, SpareTime = Busy {}
 
 test "the clock waits for the inn to open, and stops for a pause" {
   set_time_limit(2m)

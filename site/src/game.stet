@@ -33,7 +33,7 @@ fn asked_for_season() -> Int? {
 
 fn any_season() -> Int { 1 + Random.below(highest_season) }
 
-live season_number = @current.number
+pub live season_number = @current.number
 live departures = @current.register.departures
 live fences = @current.fences.all
 live tomorrows_wind = @current.tomorrow().toward

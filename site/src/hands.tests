@@ -1,7 +1,8 @@
 import test_tabs { BrowserTab, css, wait }
-import ./playing { color_of_cell, open_season, pixel_of, point_at_cell }
+import ./left_alone { SpareTime }
+import ./playing { Busy, color_of_cell, open_season, pixel_of, point_at_cell }
 
-with test_tabs
+with test_tabs, SpareTime = Busy {}
 
 fn fence(tab: BrowserTab, number: Int) -> Text {
   tab.texts(css("#fence-places li"))[number - 1].replace("Fence {number}: ", "")

@@ -1,11 +1,12 @@
 import test_tabs { BrowserTab, TestColor, css, wait }
-import ./playing { clock, open_paused, open_season, play_until_shut_in, point_at_cell }
+import ./left_alone { SpareTime }
+import ./playing { Busy, clock, open_paused, open_season, play_until_shut_in, point_at_cell }
 import ./rules/grid { column_of, row_of }
 import ./rules/helpers { at }
 import ./rules/news { pleading_guest }
 import ./rules/season { Season }
 
-with test_tabs
+with test_tabs, SpareTime = Busy {}
 
 fn heard(tab: BrowserTab) -> Text { tab.texts(css("#broom-place")).join("") }
 

@@ -1,6 +1,19 @@
 // Shared steps for the page's tests.
 import test_tabs { BrowserTab, TestColor, css, open_blank_tab, wait }
+import ./left_alone { SpareTime }
 import ./rules/season { Season }
+
+// In a test, the inn left alone takes ten seconds to work out, so those that aren't about it put it
+// off. The page asks again every five seconds, and by default it's refused for a day.
+pub data Busy { refusals: Int = 17_280 }
+
+pub Busy is SpareTime {
+  fn wait(edit self) -> SpareTime.wait {
+    if @refusals == 0 { return :free }
+    @refusals -= 1
+    :busy
+  }
+}
 
 // Painting is slow without a GPU, so these tests get by on few frames.
 pub fn open_season(number: Int) -> BrowserTab {

@@ -1,7 +1,7 @@
 // What each guest makes of their stay. A remark is chosen by what happened to them.
 import ./calendar { ticks_per_hour }
 import ./guest { Stay }
-import ./register { Departure }
+import ./register { Departure, guest_count }
 import ./remarks
 
 // These go from the worst to the mildest, and each costs some stars.
@@ -32,6 +32,7 @@ pub fn Grievance.is_felt(self, stay: Stay) -> Bool {
 pub fn grievances(stay: Stay) -> List<Grievance> { Grievance.all.filter(it => it.is_felt(stay)) }
 
 pub const most_stars = 5
+pub const stars_to_be_had = guest_count * most_stars
 
 pub fn stars_for(stay: Stay) -> Int {
   claim 0 <= result <= most_stars

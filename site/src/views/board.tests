@@ -1,10 +1,11 @@
 import test_tabs { BoundingBox, BrowserTab, TestColor, css, wait }
+import ../left_alone { SpareTime }
 import ../playing {
-  color_of_cell, open_season, pixel_of, play_until, play_until_shut_in, season_after,
+  Busy, color_of_cell, open_season, pixel_of, play_until, play_until_shut_in, season_after,
 }
 import ../rules/grid { Cell, Direction, column_of, neighbor, row_of }
 
-with test_tabs
+with test_tabs, SpareTime = Busy {}
 
 // With less motion, no streak of dust can cross the pixel that's being read.
 fn open_calm() -> BrowserTab {

@@ -1,9 +1,10 @@
 import test_tabs { BrowserTab, css, wait }
+import ../left_alone { SpareTime }
 import ../playing {
-  color_of_cell, play_until, season_after, open_paused, open_season, point_at_cell,
+  Busy, color_of_cell, play_until, season_after, open_paused, open_season, point_at_cell,
 }
 
-with test_tabs
+with test_tabs, SpareTime = Busy {}
 
 fn broom(tab: BrowserTab) -> Text { tab.texts(css(".broom output")).join("") }
 

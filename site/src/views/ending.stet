@@ -2,11 +2,9 @@
 import icons { Icon }
 import ../game
 import ../rules/calendar
-import ../rules/guest_book { most_stars, verdict }
+import ../rules/guest_book { stars_to_be_had, verdict }
 import ../rules/register { guest_count }
 import ../time_lapse
-
-const stars_to_be_had = guest_count * most_stars
 
 pub view Verdict() {
   live season = game.current

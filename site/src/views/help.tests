@@ -1,8 +1,9 @@
 import test_tabs { css }
-import ../playing { open_season, season_after }
+import ../left_alone { SpareTime }
+import ../playing { Busy, open_season, season_after }
 import ../rules/guest_book { grievances, stars_for }
 
-with test_tabs
+with test_tabs, SpareTime = Busy {}
 
 test "each figure in the help is the least that its grievance really costs a guest" {
   set_time_limit(3m)

@@ -1,11 +1,18 @@
 // What a new player needs to know.
 import icons { Icon }
 import ../game
+import ../left_alone
+import ../rules/guest_book { stars_to_be_had }
 
 pub view Welcome() {
   <section class="panel">
     <h2>"Seven days to keep the inn open"</h2>
     <p>"Guests are coming for a door, a bed and water. So is the sand."</p>
+    <div class="to-beat" role="status">
+      if left_alone.stars is some(stars) {
+        <p>"Left alone, this inn wins {stars} stars of {stars_to_be_had}."</p>
+      }
+    </div>
     <button class="primary" on.click={game.play_or_pause()}>"Open the inn"</button>
     <Advice/>
   </section>

@@ -1,0 +1,19 @@
+// A season as it goes when nobody touches it. It's made from the season's number alone, so nothing
+// that the player does can reach it.
+import ./rules/guest_book
+import ./rules/register { Departure }
+import ./rules/season { Season }
+
+pub type Untouched { pub readonly number: Int, pub readonly departures: List<Departure> }
+
+pub fn Untouched.new(number: Int) -> Untouched {
+  claim result.number == number and result.departures.size == 33
+  claim before Season.new(played) { played == number }
+  claim Season.move_fence never called and Season.sweep never called
+
+  var season = Season(number)
+  while not season.is_over() { season.advance() }
+  Untouched { number, departures: season.register.departures }
+}
+
+pub fn Untouched.stars(self) -> Int { guest_book.total_stars(@departures) }
