@@ -1,6 +1,7 @@
 // The inn left alone in the winds that are being played, which is worked out off the page's thread.
 import worker
 import ./game
+import ./rules/margin { of_book }
 import ./untouched { Untouched }
 
 // Working out a season takes seconds, and this says when to begin. It's a port so that a test can
@@ -24,6 +25,9 @@ var latest: Untouched? = none
 // This is none until it's ready, and is never an earlier season's.
 pub live inn = if @latest?.number == game.season_number { @latest } else { none }
 pub live stars = @inn.map(it => it.stars())
+
+// The player's margin, over the guests who have signed so far.
+pub live margin = @inn.map(it => of_book(game.entries, it.departures))
 
 task keep_up {
   restart on game.season_number

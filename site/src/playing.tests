@@ -73,3 +73,9 @@ pub fn season_after(number: Int, seconds: Int) -> Season {
   for _ in 0..seconds * 10 { season.advance() }
   season
 }
+
+// Chooses a fence by its key, and moves it north.
+pub fn move_north(tab: BrowserTab, fence: Str, rows: Int) {
+  tab.press(fence)
+  for _ in 0..rows { tab.press("up") }
+}

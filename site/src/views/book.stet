@@ -1,7 +1,11 @@
 // The guest book.
 import ../game
+import ../left_alone
 import ../rules/calendar
-import ../rules/guest_book { Entry, most_stars }
+import ../rules/guest_book { Entry, Grievance, most_stars, stars_for }
+import ../rules/margin { of_entry, stay_of }
+import ../rules/register { Departure }
+import ./margin_badge { Margin }
 
 // While the season runs, the newest remark is at the top. Afterward the book reads from the start.
 pub view Book() {
@@ -13,6 +17,9 @@ pub view Book() {
       <h2>"Guest book"</h2>
       if not @shown.is_empty() {
         <p class="score">"★ {game.stars} of {@shown.size * most_stars}"</p>
+        if left_alone.margin is some(stars) {
+          <p><span class="sr-only">"Against the inn left alone: "</span><Margin stars={stars}/></p>
+        }
       }
     </header>
     if @shown.is_empty() {
@@ -29,13 +36,31 @@ view Remark(entry: Entry) {
     <blockquote>{entry.remark}</blockquote>
     <p>
       <cite>{entry.name}</cite>
-      <span class="stars" role="img" aria-label={entry.stars.with_noun("star", "stars")}>
-        {"★".repeat(entry.stars) + "☆".repeat(most_stars - entry.stars)}
-      </span>
+      <Stars count={entry.stars}/>
     </p>
     <small>
       {calendar.label(entry.tick)}
       for grievance in entry.grievances { " · "<b>{grievance.label}</b> }
     </small>
+    if left_alone.inn is some(inn) { <LeftAlone entry={entry} alone={inn.departures}/> }
   </li>
+}
+
+view LeftAlone(entry: Entry, alone: [Departure]) {
+  live stay = stay_of(entry.id, alone)
+
+  <p class="left-alone">
+    <span>
+      "Left alone: "
+      <Stars count={stars_for(@stay)}/>
+      if @stay.has_turned_back { " · {Grievance.turned_back.label}" }
+    </span>
+    <Margin stars={of_entry(entry, alone)}/>
+  </p>
+}
+
+view Stars(count: Int) {
+  <span class="stars" role="img" aria-label={count.with_noun("star", "stars")}>
+    {"★".repeat(count) + "☆".repeat(most_stars - count)}
+  </span>
 }

@@ -31,7 +31,7 @@ test "a whole season ends with its totals, its guest book and a time-lapse" {
   expect tab.texts(css("hgroup h2")) == ["“Bring your own shovel”"]
   figures = [33 - turned_back, turned_back, stars, model.sand.blown_in, model.sand.blown_out, 0]
   expect tab.texts(css("dd")) == figures.map(it => it.with_commas())
-  expect tab.texts(css(".stars")).map(text => text.replace("☆", "").char_count())
+  expect tab.texts(css("cite + .stars")).map(text => text.replace("☆", "").char_count())
     == stays.map(stars_for)
   expect tab.texts(css("blockquote")).count(it => it.starts_with("Sent by post")) == turned_back
 
