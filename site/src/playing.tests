@@ -79,3 +79,11 @@ pub fn move_north(tab: BrowserTab, fence: Str, rows: Int) {
   tab.press(fence)
   for _ in 0..rows { tab.press("up") }
 }
+
+// Leaves the inn to itself for the rest of the season.
+pub fn hurry_to_the_end(tab: BrowserTab) {
+  tab.click("Open the inn")
+  tab.click("Hurry")
+  wait(110s)
+  while not tab.is_visible("New season") { wait(1s) }
+}

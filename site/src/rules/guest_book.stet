@@ -51,6 +51,10 @@ pub fn stars_for(stay: Stay) -> Int {
 
 pub fn total_stars(departures: [Departure]) -> Int { departures.sum(it => stars_for(it.stay)) }
 
+pub fn total_turned_back(departures: [Departure]) -> Int {
+  departures.count(it => it.stay.has_turned_back)
+}
+
 pub data Entry {
   key id: Int,
   name: Text,
@@ -98,12 +102,3 @@ pub fn name_of(guest_id: Int, season_number: Int) -> Text {
 }
 
 fn in_turn(choices: [Text], turn: Int) -> Text { choices[turn.floor_mod(choices.size)] }
-
-// The season's title goes by the share of the stars that were to be had.
-pub table verdict(percent: Int) -> Str {
-  90..=100 => "The jewel of the desert road"
-  75..=89  => "Worth the detour"
-  55..=74  => "Rustic, with texture"
-  35..=54  => "Bring your own shovel"
-  else     => "A dune with a chimney"
-}

@@ -50,16 +50,3 @@ test "the season's score is the sum of its stays, with nothing for a guest who t
   stays = [good_night, Stay { has_turned_back: true }, Stay { door: :red }]
   expect total_stars(departed(stays)) == 8 and total_stars([]) == 0
 }
-
-test verdict {
-  100 => "The jewel of the desert road"
-  90  => "The jewel of the desert road"
-  89  => "Worth the detour"
-  75  => "Worth the detour"
-  74  => "Rustic, with texture"
-  55  => "Rustic, with texture"
-  54  => "Bring your own shovel"
-  35  => "Bring your own shovel"
-  34  => "A dune with a chimney"
-  0   => "A dune with a chimney"
-}

@@ -20,3 +20,26 @@ test label {
   -1 => "−1"
   -3 => "−3"
 }
+
+fn title_in_season_5(stars: Int) -> Str { title_for(stars, 105).words }
+
+test title_in_season_5 {
+  0   => "A dune with a chimney"
+  104 => "A dune with a chimney"
+  105 => "Bring your own shovel"
+  119 => "Bring your own shovel"
+  120 => "Rustic, with texture"
+  134 => "Rustic, with texture"
+  135 => "Worth the detour"
+  149 => "Worth the detour"
+  150 => "The jewel of the desert road"
+  165 => "The jewel of the desert road"
+}
+
+test "a share isn't rounded, and level earns the jewel only if the inn fell short by nothing" {
+  // A quarter of 75 is 18.75, a half 37.5 and three quarters 56.25.
+  expect [108, 109, 127, 128, 146, 147].map(stars => title_for(stars, 90))
+    == [:shovel, :rustic, :rustic, :detour, :detour, :jewel]
+  expect title_for(165, 165) == :jewel and title_for(164, 165) == :chimney
+  expect title_for(164, 164) == :shovel
+}

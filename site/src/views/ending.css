@@ -5,6 +5,10 @@ dl { display: grid; grid-template-columns: repeat(3, auto); justify-content: spa
 dt { color: var(--faint); font-size: 0.72rem; font-weight: 400 }
 dd { margin: 0; font-size: 1.1rem; font-weight: 600 }
 
+.measures { grid-template-columns: repeat(4, auto); gap: 0.75rem; padding-bottom: 0.6rem; border-bottom: 1px solid var(--line) }
+.measures div { display: grid; align-content: space-between; gap: 0.15rem }
+.measures dt { max-width: 4.5rem; line-height: 1.2 }
+
 .again { display: grid; grid-template-columns: 1fr 1fr; gap: 0.5rem }
 
 .time-lapse { display: flex; align-items: center; gap: 0.75rem; height: 3.5rem; padding: 0 0.75rem; border-radius: 0.6rem; background: var(--panel) }

@@ -1,14 +1,18 @@
 // How the season went, and the controls for its time-lapse.
 import icons { Icon }
 import ../game
+import ../left_alone
 import ../rules/calendar
-import ../rules/guest_book { stars_to_be_had, verdict }
+import ../rules/guest_book { stars_to_be_had, total_turned_back }
+import ../rules/margin { title_for }
 import ../rules/register { guest_count }
 import ../time_lapse
+import ./margin_badge { Margin }
 
 pub view Verdict() {
   live season = game.current
-  live turned_back = @season.register.departures.count(it => it.stay.has_turned_back)
+  live turned_back = total_turned_back(@season.register.departures)
+  live title = left_alone.stars.map(alone => title_for(game.stars, alone))
 
   // The season ends by itself, so these buttons may appear under a pointer that's still sweeping.
   var is_too_soon = true
@@ -21,9 +25,18 @@ pub view Verdict() {
   <section class="panel" aria-label="How the season went">
     <hgroup>
       <p>"Season {@season.number}: {game.stars} stars of {stars_to_be_had}"</p>
-      <h2 tabindex="-1" autofocus>"“{verdict(game.stars * 100 / stars_to_be_had)}”"</h2>
+      <h2 tabindex="-1" autofocus>
+        if @title is some(title) { "“{title.words}”" } else { "The season is over" }
+      </h2>
     </hgroup>
-    <dl>
+    <dl class="measures">
+      if left_alone.inn is some(inn) and left_alone.margin is some(stars) {
+        <Figure label="Stars left alone" number={inn.stars()}/>
+        <div><dt>"Your margin"</dt><dd><Margin stars={stars}/></dd></div>
+        <Figure label="Turned back left alone" number={total_turned_back(inn.departures)}/>
+      }
+    </dl>
+    <dl class="totals">
       <Figure label="Guests who stayed" number={guest_count - @turned_back}/>
       <Figure label="Turned back" number={@turned_back}/>
       <Figure label="Most stars yet" number={game.best_stars}/>

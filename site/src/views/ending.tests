@@ -1,5 +1,9 @@
 import test_tabs { BrowserTab, css, wait }
-import ../playing { clock, color_of_cell, open_season, point_at_cell, season_after }
+import ../left_alone { SpareTime }
+import ../playing {
+  Busy, clock, color_of_cell, hurry_to_the_end, move_north, open_season, point_at_cell,
+  season_after,
+}
 import ../rules/guest_book { name_of, stars_for }
 
 with test_tabs
@@ -30,7 +34,8 @@ test "a whole season ends with its totals, its guest book and a time-lapse" {
   expect tab.texts(css("hgroup p")) == ["Season 7: {stars} stars of 165"]
   expect tab.texts(css("hgroup h2")) == ["“Bring your own shovel”"]
   figures = [33 - turned_back, turned_back, stars, model.sand.blown_in, model.sand.blown_out, 0]
-  expect tab.texts(css("dd")) == figures.map(it => it.with_commas())
+  expect tab.texts(css(".totals dd")) == figures.map(it => it.with_commas())
+  expect measures(tab) == ["{stars}", "level", "{turned_back}"]
   expect tab.texts(css("cite + .stars")).map(text => text.replace("☆", "").char_count())
     == stays.map(stars_for)
   expect tab.texts(css("blockquote")).count(it => it.starts_with("Sent by post")) == turned_back
@@ -63,15 +68,12 @@ test "a whole season ends with its totals, its guest book and a time-lapse" {
   expect tab.attribute("Hurry", "aria-pressed") == "false"
 }
 
-// Leaves the inn to itself for the rest of the season.
-fn hurry_to_the_end(tab: BrowserTab) {
-  tab.click("Open the inn")
-  tab.click("Hurry")
-  wait(110s)
-  while not tab.is_visible("New season") { wait(1s) }
-}
+fn most_stars_yet(tab: BrowserTab) -> Text { tab.texts(css(".totals dd"))[2] }
 
-fn most_stars_yet(tab: BrowserTab) -> Text { tab.texts(css("dd"))[2] }
+// The stars left alone, the margin, and how many turned back left alone.
+fn measures(tab: BrowserTab) -> List<Text> { tab.texts(css(".measures dd")) }
+
+fn title(tab: BrowserTab) -> Text { tab.texts(css("hgroup h2")).join("") }
 
 test "a worse season leaves the best score in place, and a reload at its ending asks nothing" {
   set_time_limit(5m)
@@ -143,4 +145,50 @@ test "no press that was meant for the season can lose its ending, in any size of
   wait(1s)
   tab.click("New season")
   expect tab.is_visible("Open the inn") and tab.address() != "/?season=7"
+}
+
+test "a season is titled by its margin, whether it was better or worse than the inn left alone" {
+  set_time_limit(10m)
+  tab = open_season(1)
+  move_north(tab, "3", 14)
+  hurry_to_the_end(tab)
+  expect tab.texts(css("hgroup p")) == ["Season 1: 117 stars of 165"]
+  expect title(tab) == "“Rustic, with texture”" and measures(tab) == ["90", "+27", "10"]
+  expect tab.texts(css(".totals dd"))[1] == "1"
+  expect tab.texts(css(".book header .margin")) == ["+27"]
+
+  wait(2s)
+  tab.click("Same winds again")
+  move_north(tab, "1", 8)
+  expect tab.is_visible("Fence 1: column 11, row 16, running south")
+  hurry_to_the_end(tab)
+  expect tab.texts(css("hgroup p")) == ["Season 1: 66 stars of 165"]
+  expect title(tab) == "“A dune with a chimney”" and measures(tab) == ["90", "−24", "10"]
+}
+
+test "an easy season that nobody touches is level throughout, and earns only the shovel" {
+  set_time_limit(5m)
+  tab = open_season(31)
+  tab.click("Open the inn")
+  tab.click("Hurry")
+  while not tab.is_visible("New season") {
+    wait(1s)
+    margins = tab.texts(css(".book .margin"))
+    signed = tab.count(css("cite"))
+    expect margins == List.filled(if signed == 0 { 0 } else { signed + 1 }, "level")
+  }
+
+  expect tab.texts(css("hgroup p")) == ["Season 31: 148 stars of 165"]
+  expect title(tab) == "“Bring your own shovel”" and measures(tab)[..2] == ["148", "level"]
+}
+
+test "an ending that comes before the inn left alone is ready has no title or margin until it is"
+    with SpareTime = Busy { refusals: 30 } {
+  set_time_limit(5m)
+  tab = open_season(7)
+  hurry_to_the_end(tab)
+  expect tab.texts(css("hgroup p")) == ["Season 7: 68 stars of 165"]
+  expect title(tab) == "The season is over" and measures(tab) == []
+  wait(35s)
+  expect title(tab) == "“Bring your own shovel”" and measures(tab)[..2] == ["68", "level"]
 }
