@@ -5,6 +5,7 @@ import ./hands
 import ./held_broom
 import ./rules/fences { FenceId }
 import ./rules/grid { Direction }
+import ./time_lapse
 
 pub type Action =
   | choose(FenceId)
@@ -16,6 +17,7 @@ pub type Action =
   | pause
   | hurry
   | look_ahead
+  | switch_inns
   | help
 
 pub live all: List<Command<Action>> = [
@@ -34,6 +36,7 @@ pub live all: List<Command<Action>> = [
   Command { id: :pause, label: "Pause or resume", keys: "p" },
   Command { id: :hurry, label: "Hurry", keys: "h" },
   Command { id: :look_ahead, label: "Show tomorrow's wind", keys: "t" },
+  Command { id: :switch_inns, label: "Time-lapse: left alone", keys: "l" },
   Command { id: :help, label: "How to play", keys: "?" },
 ]
 
@@ -45,6 +48,7 @@ live has_broom = held_broom.aim is not none
 fn applies(action: Action) -> Bool {
   match action {
     :help => true
+    :switch_inns => game.phase == :over
     _ if game.phase == :over => false
     :nudge(_) | :turn => hands.chosen is not none or @has_broom
     :let_go => hands.chosen is not none
@@ -71,6 +75,7 @@ pub fn press(event: KeyEvent) {
     :pause => game.play_or_pause()
     :hurry => game.toggle_hurry()
     :look_ahead => game.toggle_looking_ahead()
+    :switch_inns => time_lapse.switch_inns()
     :help => {
       hands.cancel()
       game.set_help(true)

@@ -1,19 +1,29 @@
 // A season as it goes when nobody touches it. It's made from the season's number alone, so nothing
 // that the player does can reach it.
+import ./draw/film { Frame }
 import ./rules/guest_book
 import ./rules/register { Departure }
 import ./rules/season { Season }
 
-pub type Untouched { pub readonly number: Int, pub readonly departures: List<Departure> }
+pub type Untouched {
+  pub readonly number: Int,
+  pub readonly departures: List<Departure>,
+  pub readonly frames: List<Frame>,
+}
 
 pub fn Untouched.new(number: Int) -> Untouched {
   claim result.number == number and result.departures.size == 33
   claim before Season.new(played) { played == number }
   claim Season.move_fence never called and Season.sweep never called
 
-  var season = Season(number)
-  while not season.is_over() { season.advance() }
-  Untouched { number, departures: season.register.departures }
+  var season = Season(number), frames = List<Frame>()
+  film.record(edit frames, season)
+  while not season.is_over() {
+    season.advance()
+    film.record(edit frames, season)
+  }
+
+  Untouched { number, departures: season.register.departures, frames }
 }
 
 pub fn Untouched.stars(self) -> Int { guest_book.total_stars(@departures) }

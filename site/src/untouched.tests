@@ -6,3 +6,19 @@ test "left alone, seasons 1, 5, 7 and 31 win what the owner says that they do" {
     expect inn.departures.map(it => it.id).sorted() == List.filled_by(33, id => id)
   }
 }
+
+test "each picture is that of the same season at its half hour, and the last is of its end" {
+  set_time_limit(2m)
+  frames = Untouched(1).frames
+  var season = Season(1)
+  for place in 0..frames.size + 2 {
+    while season.tick < place * 10 and not season.is_over() { season.advance() }
+    frame = film.frame_at(frames, place) else panic("no picture")
+    expect frame.tick == season.tick and frame.scene.depths == season.sand.depths
+    expect frame.scene.fences == Season(1).fences.all
+    expect frame.scene.walkers.map(it => (it.id, it.at))
+      == season.register.guests.filter(it => it.is_outside()).map(it => (it.id, it.at))
+  }
+
+  expect season.is_over()
+}

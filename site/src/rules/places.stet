@@ -19,11 +19,13 @@ pub fn Place.label(self) -> Str {
 }
 
 // The cell whose depth says how the place is doing.
-pub fn Place.spot(self, sand: Sand) -> Cell {
+pub fn Place.spot(self, sand: Sand) -> Cell { @spot_among(sand.depths) }
+
+pub fn Place.spot_among(self, depths: [Int]) -> Cell {
   match self {
     :door(door) => door.step
     :well => grounds.well_step
-    :road => worst_of_road(sand)
+    :road => worst_of_road(depths)
   }
 }
 
@@ -51,9 +53,9 @@ const road_slices = List.filled_by(columns, column => {
 })
 
 // A walker keeps to the road's clearer side, so its worst place is where even that side is deepest.
-fn worst_of_road(sand: Sand) -> Cell {
-  clearest = road_slices.filter_map(slice => slice.min_by(cell => sand.depths[cell]))
-  clearest.max_by(cell => sand.depths[cell]) else panic("the road has cells")
+fn worst_of_road(depths: [Int]) -> Cell {
+  clearest = road_slices.filter_map(slice => slice.min_by(cell => depths[cell]))
+  clearest.max_by(cell => depths[cell]) else panic("the road has cells")
 }
 
 // Whether the fences alone leave no route along the road's paving, from one end to the other.

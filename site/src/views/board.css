@@ -6,6 +6,9 @@ canvas { display: block; width: 100%; aspect-ratio: 3 / 2; border-radius: 0.6rem
 .notices { position: absolute; inset: 0.6rem 0.6rem auto; display: flex; flex-wrap: wrap; justify-content: center; gap: 0.3rem; pointer-events: none }
 .notices p { margin: 0; padding: 0.25rem 0.8rem; border-radius: 1rem; background: rgb(35 26 34 / 0.85) }
 .notices .urgent { background: #b02e1c; font-weight: 600 }
+.notices .whose { font-weight: 600 }
+.left-alone .notices .whose { background: var(--paper); color: var(--ink) }
+.left-alone canvas { outline: 3px dashed var(--paper); outline-offset: 1px }
 
 /* On a phone they go under the map. Two rows are kept for them, so that the buttons stay put too. */
 @media (max-width: 52rem), (max-height: 30rem) {

@@ -9,17 +9,22 @@ import ../hands
 import ../held_broom { Aim }
 import ../rules/fences { Fence }
 import ../rules/grid { center_of, column_of, row_of }
+import ../rules/places
 
 pub view Board() {
-  live fences = game.current.fences.all
+  live replay = if game.phase == :over { time_lapse.frame?.scene } else { none }
+  live fences = @replay?.fences else game.current.fences.all
 
-  <div class="board">
+  // A screen reader couldn't keep up with a time-lapse that's playing.
+  live urgency = if time_lapse.is_playing { "off" } else { "polite" }
+
+  <div class="board" class.left-alone={time_lapse.shows_left_alone}>
     <canvas
       width="1440"
       height="960"
       role="img"
-      aria-label="The inn and the desert round it"
-      aria-describedby="fence-places broom-place"
+      aria-label="The inn{if time_lapse.shows_left_alone { " left alone," } else { "" }} and the desert round it"
+      aria-describedby="fence-places broom-place replayed"
       class.can-grab={hands.hovered is not none and game.phase != :over}
       class.is-grabbing={hands.gesture is :carrying(_)}
       on.pointerdown={hands.press(event)}
@@ -30,17 +35,31 @@ pub view Board() {
       on.mount={await animate(element)}
     ></canvas>
     <Notices/>
-    <ul id="fence-places" class="sr-only" aria-live="polite">
+    <ul id="fence-places" class="sr-only" aria-live={@urgency}>
       for id, fence in @fences key id { <li>"Fence {id + 1}: {describe(fence)}"</li> }
     </ul>
     <BroomPlace/>
+    <ul id="replayed" class="sr-only" aria-live={@urgency}>
+      if @replay is some(scene) { <Replayed scene={scene}/> }
+    </ul>
   </div>
+}
+
+// What a picture of the time-lapse shows, besides its fences.
+view Replayed(scene: Scene) {
+  for index, place in places.all key index {
+    <li>"{place.label()}: {scene.depths[place.spot_among(scene.depths)]} deep"</li>
+  }
+  <li>"Guests: {scene.walkers.size} outside, {scene.beds_taken.size} in bed"</li>
 }
 
 view Notices() {
   live news = news_of(game.current)
 
   <div class="notices" role="status">
+    if game.phase == :over {
+      <p class="whose">if time_lapse.shows_left_alone { "The inn left alone" } else { "Your inn" }</p>
+    }
     if game.phase == :paused { <p>"Paused. You can still move fences."</p> }
     if game.is_looking_ahead { <p>"The arrows and shelters are tomorrow's."</p> }
     if @news is some(news) { <p class.urgent={news.is_urgent}>{news.text}</p> }
@@ -86,7 +105,7 @@ fn animate(canvas: HTMLCanvasElement) {
 }
 
 fn scene_now() -> Scene {
-  if game.phase == :over { return time_lapse.frames[time_lapse.shown].scene }
+  if game.phase == :over { return time_lapse.frame?.scene else panic("a season that's over has pictures") }
 
   var scene = Scene.of(game.current, game.since_tick)
   if game.is_looking_ahead { scene.wind_map = game.tomorrows_air }

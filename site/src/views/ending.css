@@ -12,5 +12,13 @@ dd { margin: 0; font-size: 1.1rem; font-weight: 600 }
 .again { display: grid; grid-template-columns: 1fr 1fr; gap: 0.5rem }
 
 .time-lapse { display: flex; align-items: center; gap: 0.75rem; height: 3.5rem; padding: 0 0.75rem; border-radius: 0.6rem; background: var(--panel) }
-input { flex: 1; min-width: 0 }
+input[type="range"] { flex: 1; min-width: 0 }
 span { width: 8.5rem; text-align: end; font-variant-numeric: tabular-nums }
+label { display: flex; align-items: center; gap: 0.5rem; min-height: 2.75rem; margin: 0; white-space: nowrap }
+
+/* Where the map is narrow, the slider gets a row to itself. */
+@media (max-width: 64rem) {
+  .time-lapse { flex-wrap: wrap; row-gap: 0; height: auto; padding-top: 0.5rem }
+  input[type="range"] { flex-basis: 70% }
+  span { flex: 1; text-align: start }
+}

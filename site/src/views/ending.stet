@@ -60,7 +60,6 @@ view Figure(label: Str, number: Int) {
 }
 
 pub view TimeLapse() {
-  live tick = time_lapse.frames.get(time_lapse.shown)?.tick else 0
   live label = if time_lapse.is_playing { "Pause the time-lapse" } else { "Play the time-lapse" }
 
   <div class="time-lapse">
@@ -70,12 +69,23 @@ pub view TimeLapse() {
     <input
       type="range"
       aria-label="Time-lapse"
-      aria-valuetext={calendar.label(@tick)}
+      aria-valuetext={calendar.label(time_lapse.tick)}
       min="0"
-      max={time_lapse.frames.size - 1}
+      max={time_lapse.last}
       value={time_lapse.shown}
       on.input={time_lapse.seek(value)}
     />
-    <span>{calendar.label(@tick)}</span>
+    <span>{calendar.label(time_lapse.tick)}</span>
+    <label>
+      <input
+        type="checkbox"
+        role="switch"
+        aria-keyshortcuts="L"
+        checked={time_lapse.shows_left_alone}
+        disabled={left_alone.inn is none}
+        on.change={time_lapse.switch_inns()}
+      />
+      "Left alone"
+    </label>
   </div>
 }

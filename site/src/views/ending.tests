@@ -189,6 +189,9 @@ test "an ending that comes before the inn left alone is ready has no title or ma
   hurry_to_the_end(tab)
   expect tab.texts(css("hgroup p")) == ["Season 7: 68 stars of 165"]
   expect title(tab) == "The season is over" and measures(tab) == []
+  tab.press("l")
+  expect tab.is_disabled("Left alone") and tab.is_visible("Your inn")
   wait(35s)
+  expect tab.is_enabled("Left alone") and not tab.is_checked("Left alone")
   expect title(tab) == "“Bring your own shovel”" and measures(tab)[..2] == ["68", "level"]
 }
