@@ -2,10 +2,12 @@
 import router
 import storage
 import widgets/dialog
+import ./kept
 import ./time_lapse
 import ./rules/airflow { Airflow }
 import ./rules/calendar { ticks_per_second }
 import ./rules/fences { Fence, FenceId }
+import ./rules/finishes { highest_season }
 import ./rules/grid { Cell, Direction }
 import ./rules/guest_book
 import ./rules/places { Place }
@@ -13,7 +15,6 @@ import ./rules/season { Season }
 
 pub type Phase = getting_ready | playing | paused | over
 
-const highest_season = 9999
 const hurry = 3.0
 pub const slabs_per_chore = 5
 
@@ -65,7 +66,7 @@ task keep_address {
   router.replace("?season={@season_number}")
 }
 
-// A season isn't saved, so leaving the page would lose it.
+// A season isn't saved until it's over, so leaving the page would lose it.
 task ask_before_leaving {
   run while @is_under_way
 
@@ -106,6 +107,7 @@ fn finish() {
   @phase = :over
   won = @stars
   @best.change(it => it = max(it, won))
+  kept.keep_this_season()
   if not wants_less_motion() { time_lapse.play_or_pause() }
 }
 

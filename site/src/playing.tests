@@ -1,6 +1,8 @@
 // Shared steps for the page's tests.
+import json
 import test_tabs { BrowserTab, TestColor, css, open_blank_tab, wait }
 import ./left_alone { SpareTime }
+import ./rules/finishes { Finish }
 import ./rules/season { Season }
 
 // In a test, the inn left alone takes ten seconds to work out, so those that aren't about it put it
@@ -86,4 +88,9 @@ pub fn hurry_to_the_end(tab: BrowserTab) {
   tab.click("Hurry")
   wait(110s)
   while not tab.is_visible("New season") { wait(1s) }
+}
+
+// Saves a finish as another tab would.
+pub fn store_finish(tab: BrowserTab, finish: Finish) {
+  tab.store_file("finishes/{finish.key()}", json.encode(finish).bytes)
 }

@@ -1,6 +1,7 @@
 // How the season went, and the controls for its time-lapse.
 import icons { Icon }
 import ../game
+import ../kept
 import ../left_alone
 import ../rules/calendar
 import ../rules/guest_book { stars_to_be_had, total_turned_back }
@@ -34,6 +35,9 @@ pub view Verdict() {
         <Figure label="Stars left alone" number={inn.stars()}/>
         <div><dt>"Your margin"</dt><dd><Margin stars={stars}/></dd></div>
         <Figure label="Turned back left alone" number={total_turned_back(inn.departures)}/>
+      }
+      if not kept.is_loading and kept.best_here is some(best) {
+        <Figure label="Best in these winds" number={best}/>
       }
     </dl>
     <dl class="totals">

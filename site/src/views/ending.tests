@@ -35,7 +35,7 @@ test "a whole season ends with its totals, its guest book and a time-lapse" {
   expect tab.texts(css("hgroup h2")) == ["“Bring your own shovel”"]
   figures = [33 - turned_back, turned_back, stars, model.sand.blown_in, model.sand.blown_out, 0]
   expect tab.texts(css(".totals dd")) == figures.map(it => it.with_commas())
-  expect measures(tab) == ["{stars}", "level", "{turned_back}"]
+  expect measures(tab) == ["{stars}", "level", "{turned_back}", "{stars}"]
   expect tab.texts(css("cite + .stars")).map(text => text.replace("☆", "").char_count())
     == stays.map(stars_for)
   expect tab.texts(css("blockquote")).count(it => it.starts_with("Sent by post")) == turned_back
@@ -70,7 +70,7 @@ test "a whole season ends with its totals, its guest book and a time-lapse" {
 
 fn most_stars_yet(tab: BrowserTab) -> Text { tab.texts(css(".totals dd"))[2] }
 
-// The stars left alone, the margin, and how many turned back left alone.
+// The stars left alone, the margin, how many turned back left alone, and the best in these winds.
 fn measures(tab: BrowserTab) -> List<Text> { tab.texts(css(".measures dd")) }
 
 fn title(tab: BrowserTab) -> Text { tab.texts(css("hgroup h2")).join("") }
@@ -153,17 +153,24 @@ test "a season is titled by its margin, whether it was better or worse than the 
   move_north(tab, "3", 14)
   hurry_to_the_end(tab)
   expect tab.texts(css("hgroup p")) == ["Season 1: 117 stars of 165"]
-  expect title(tab) == "“Rustic, with texture”" and measures(tab) == ["90", "+27", "10"]
+  expect title(tab) == "“Rustic, with texture”" and measures(tab) == ["90", "+27", "10", "117"]
   expect tab.texts(css(".totals dd"))[1] == "1"
   expect tab.texts(css(".book header .margin")) == ["+27"]
 
   wait(2s)
   tab.click("Same winds again")
+  expect tab.texts(css(".to-beat p"))
+    == ["Left alone, this inn wins 90 stars of 165.", "Your best here: 117."]
   move_north(tab, "1", 8)
   expect tab.is_visible("Fence 1: column 11, row 16, running south")
   hurry_to_the_end(tab)
   expect tab.texts(css("hgroup p")) == ["Season 1: 66 stars of 165"]
-  expect title(tab) == "“A dune with a chimney”" and measures(tab) == ["90", "−24", "10"]
+  expect title(tab) == "“A dune with a chimney”" and measures(tab) == ["90", "−24", "10", "117"]
+  tab.reload()
+  wait(1s)
+  expect tab.is_visible("Your best here: 117.")
+  tab.click("Other winds")
+  expect tab.texts(css(".to-beat p")) == []
 }
 
 test "an easy season that nobody touches is level throughout, and earns only the shovel" {
@@ -188,7 +195,7 @@ test "an ending that comes before the inn left alone is ready has no title or ma
   tab = open_season(7)
   hurry_to_the_end(tab)
   expect tab.texts(css("hgroup p")) == ["Season 7: 68 stars of 165"]
-  expect title(tab) == "The season is over" and measures(tab) == []
+  expect title(tab) == "The season is over" and measures(tab) == ["68"]
   tab.press("l")
   expect tab.is_disabled("Left alone") and tab.is_visible("Your inn")
   wait(35s)

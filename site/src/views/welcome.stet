@@ -1,6 +1,7 @@
 // What a new player needs to know.
 import icons { Icon }
 import ../game
+import ../kept
 import ../left_alone
 import ../rules/guest_book { stars_to_be_had }
 
@@ -12,6 +13,7 @@ pub view Welcome() {
       if left_alone.stars is some(stars) {
         <p>"Left alone, this inn wins {stars} stars of {stars_to_be_had}."</p>
       }
+      if kept.best_here is some(best) { <p>"Your best here: {best}."</p> }
     </div>
     <button class="primary" on.click={game.play_or_pause()}>"Open the inn"</button>
     <Advice/>

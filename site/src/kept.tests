@@ -1,0 +1,68 @@
+import test_tabs { BrowserTab, css, wait }
+import ./left_alone { SpareTime }
+import ./playing { Busy, hurry_to_the_end, open_season, store_finish }
+
+with test_tabs
+
+fn figure(tab: BrowserTab, label: Str) -> Text {
+  tab.texts(css("dl div", showing: label)).join("").replace("{label} ", "")
+}
+
+fn reload(tab: BrowserTab) {
+  tab.reload()
+  tab.set_frame_rate(4)
+  wait(1s)
+}
+
+test "a best score from before seasons were kept is still the most, and belongs to no season" {
+  set_time_limit(5m)
+  tab = open_season(1)
+  tab.store(:local, "best-stars", "150")
+  reload(tab)
+  expect tab.texts(css(".to-beat p")) == ["Left alone, this inn wins 90 stars of 165."]
+  hurry_to_the_end(tab)
+  expect figure(tab, "Most stars yet") == "150" and figure(tab, "Best in these winds") == "90"
+}
+
+test "two tabs that finish the same season together keep the better score"
+    with SpareTime = Busy {} {
+  set_time_limit(10m)
+  (better, worse) = (open_season(1), open_season(1))
+  playing.move_north(better, "3", 14)
+  for tab in [better, worse] {
+    tab.click("Open the inn")
+    tab.click("Hurry")
+  }
+
+  wait(130s)
+  expect worse.texts(css("hgroup p")) == ["Season 1: 90 stars of 165"]
+  for tab in [better, worse] {
+    expect figure(tab, "Best in these winds") == "117"
+    reload(tab)
+    expect tab.is_visible("Your best here: 117.")
+  }
+}
+
+test "the game plays on when what's saved is damaged and nothing more can be"
+    with SpareTime = Busy {} {
+  set_time_limit(5m)
+  tab = open_season(7)
+  tab.store(:local, "best-stars", "a lot")
+  tab.store_file("finishes/7-900", `{"season":7,"stars":900}`.bytes)
+  tab.store_file("finishes/7-100", `{"season":7,"st`.bytes)
+  store_finish(tab, Finish { season: 7, stars: 20 })
+  reload(tab)
+  expect tab.is_visible("Your best here: 20.")
+
+  tab.set_storage_full(true)
+  hurry_to_the_end(tab)
+  wait(2s)
+  expect figure(tab, "Most stars yet") == "68" and figure(tab, "Best in these winds") == "68"
+  expect tab.stored_file("finishes/7-68") is none
+  expect tab.is_visible("Your changes couldn't be saved on this device.")
+  tab.click("Same winds again")
+  expect tab.is_visible("Your best here: 68.")
+  tab.click("Open the inn")
+  wait(3s)
+  expect playing.clock(tab) == "Day 1, 07:00"
+}
