@@ -1,17 +1,11 @@
 import test_tabs { BrowserTab, css, wait }
 import ./left_alone { SpareTime }
-import ./playing { Busy, hurry_to_the_end, open_season, store_finish }
+import ./playing { Busy, hurry_to_the_end, listed, open_season, reload, store_finish }
 
 with test_tabs
 
 fn figure(tab: BrowserTab, label: Str) -> Text {
   tab.texts(css("dl div", showing: label)).join("").replace("{label} ", "")
-}
-
-fn reload(tab: BrowserTab) {
-  tab.reload()
-  tab.set_frame_rate(4)
-  wait(1s)
 }
 
 test "a best score from before seasons were kept is still the most, and belongs to no season" {
@@ -22,6 +16,8 @@ test "a best score from before seasons were kept is still the most, and belongs 
   expect tab.texts(css(".to-beat p")) == ["Left alone, this inn wins 90 stars of 165."]
   hurry_to_the_end(tab)
   expect figure(tab, "Most stars yet") == "150" and figure(tab, "Best in these winds") == "90"
+  wait(2s)
+  expect listed(tab) == ["Season 1 90 90 level Bring your own shovel"]
 }
 
 test "two tabs that finish the same season together keep the better score"

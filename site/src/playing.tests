@@ -26,6 +26,12 @@ pub fn open_season(number: Int) -> BrowserTab {
   tab
 }
 
+pub fn reload(tab: BrowserTab) {
+  tab.reload()
+  tab.set_frame_rate(4)
+  wait(1s)
+}
+
 // Opens the inn and stops the clock at once, so that only the broom moves sand.
 pub fn open_paused() -> BrowserTab {
   tab = open_season(1)
@@ -93,4 +99,12 @@ pub fn hurry_to_the_end(tab: BrowserTab) {
 // Saves a finish as another tab would.
 pub fn store_finish(tab: BrowserTab, finish: Finish) {
   tab.store_file("finishes/{finish.key()}", json.encode(finish).bytes)
+}
+
+// Opens "Seasons kept", and reads its rows.
+pub fn listed(tab: BrowserTab) -> List<Text> {
+  tab.click("Seasons kept")
+  rows = tab.texts(css("dialog tbody tr"))
+  tab.click("Back to the inn")
+  rows
 }

@@ -21,3 +21,14 @@ test "a finish that no season could have given can't be read" {
     expect json.try_decode<Finish>(text) is none
   }
 }
+
+test "the largest margin comes first, ties go by the lower number, and an unknown margin is last" {
+  finishes = [
+    Finish { season: 31, stars: 148, left_alone: 148 },
+    Finish { season: 2, stars: 165 },
+    Finish { season: 5, stars: 104, left_alone: 105 },
+    Finish { season: 7, stars: 68, left_alone: 68 },
+    Finish { season: 100, stars: 117, left_alone: 90 },
+  ]
+  expect ranked(finishes).map(it => it.season) == [100, 7, 31, 5, 2]
+}

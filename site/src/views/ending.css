@@ -10,6 +10,7 @@ dd { margin: 0; font-size: 1.1rem; font-weight: 600 }
 .measures dt { max-width: 4.5rem; line-height: 1.2 }
 
 .again { display: grid; grid-template-columns: 1fr 1fr; gap: 0.5rem }
+.again > :global(button[aria-haspopup]) { grid-column: 1 / -1 }
 
 .time-lapse { display: flex; align-items: center; gap: 0.75rem; height: 3.5rem; padding: 0 0.75rem; border-radius: 0.6rem; background: var(--panel) }
 input[type="range"] { flex: 1; min-width: 0 }

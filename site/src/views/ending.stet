@@ -9,6 +9,7 @@ import ../rules/margin { title_for }
 import ../rules/register { guest_count }
 import ../time_lapse
 import ./margin_badge { Margin }
+import ./seasons_kept { SeasonsKept }
 
 pub view Verdict() {
   live season = game.current
@@ -55,6 +56,7 @@ pub view Verdict() {
       <button disabled={@is_too_soon} on.click={game.start_season(@season.number)}>
         "Same winds again"
       </button>
+      <SeasonsKept disabled={@is_too_soon}/>
     </div>
   </section>
 }

@@ -5,7 +5,9 @@ h2 { font-size: 1.75rem; line-height: 1.15 }
 .to-beat { min-height: 2.75rem; color: var(--sand); line-height: 1.375rem }
 .to-beat p { margin: 0 }
 
-button { min-height: 2.75rem; font-size: 1.05rem }
+.ways-in { display: grid; grid-template-columns: 1fr auto; gap: 0.5rem }
+.ways-in > :global(button) { min-height: 2.75rem }
+button { font-size: 1.05rem }
 ul { display: grid; gap: 0.9rem; margin: 0; padding: 0 }
 li { display: flex; gap: 0.75rem; margin: 0; color: var(--faint); font-size: 0.92rem; line-height: 1.4 }
 li :global(svg) { flex: none; width: 1.4rem; height: 1.4rem; color: var(--sand) }

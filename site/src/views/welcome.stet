@@ -4,6 +4,7 @@ import ../game
 import ../kept
 import ../left_alone
 import ../rules/guest_book { stars_to_be_had }
+import ./seasons_kept { SeasonsKept }
 
 pub view Welcome() {
   <section class="panel">
@@ -15,7 +16,12 @@ pub view Welcome() {
       }
       if kept.best_here is some(best) { <p>"Your best here: {best}."</p> }
     </div>
-    <button class="primary" on.click={game.play_or_pause()}>"Open the inn"</button>
+    <div class="ways-in">
+      <button id="open-the-inn" class="primary" on.click={game.play_or_pause()}>
+        "Open the inn"
+      </button>
+      <SeasonsKept/>
+    </div>
     <Advice/>
   </section>
 }
