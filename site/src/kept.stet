@@ -3,6 +3,7 @@ import storage
 import ./game
 import ./left_alone
 import ./rules/finishes { Finish }
+import ./untouched { Untouched }
 
 live saved = storage.records<Finish>("finishes")
 
@@ -16,3 +17,24 @@ pub fn keep_this_season() {
 }
 
 fn save(finish: Finish) { @saved.set(finish.key(), finish) }
+
+// A season can end, and its tab be closed, before the inn left alone is ready.
+live unmeasured = @bests.values().filter(it => it.left_alone is none).map(it => it.season).min()
+
+task fill_in {
+  restart on @unmeasured
+
+  if @unmeasured is some(number) { measure_against(await left_alone.work_out(number)) }
+}
+
+// A saved figure is only a copy, so the one that's just been worked out overrules it.
+task correct {
+  restart on left_alone.stars, @is_loading
+
+  if left_alone.inn is some(inn) { measure_against(inn) }
+}
+
+fn measure_against(inn: Untouched) {
+  best = @bests.get(inn.number) else return
+  if best.left_alone != inn.stars() { save(Finish { ..best, left_alone: inn.stars() }) }
+}

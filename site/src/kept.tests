@@ -1,3 +1,4 @@
+import json
 import test_tabs { BrowserTab, css, wait }
 import ./left_alone { SpareTime }
 import ./playing { Busy, hurry_to_the_end, listed, open_season, reload, store_finish }
@@ -61,4 +62,30 @@ test "the game plays on when what's saved is damaged and nothing more can be"
   tab.click("Open the inn")
   wait(3s)
   expect playing.clock(tab) == "Day 1, 07:00"
+}
+
+test "a season that was kept without its figures is listed last and bare, until they're ready"
+    with SpareTime = Busy { refusals: 6 } {
+  set_time_limit(5m)
+  tab = open_season(2)
+  store_finish(tab, Finish { season: 1, stars: 117 })
+  store_finish(tab, Finish { season: 7, stars: 68, left_alone: 68 })
+  reload(tab)
+  seventh = "Season 7 68 68 level Bring your own shovel"
+  expect listed(tab) == [seventh, "Season 1 117"]
+  wait(20s)
+  expect listed(tab) == ["Season 1 117 90 +27 Rustic, with texture", seventh]
+  expect stored_finish(tab, "1-117") == Finish { season: 1, stars: 117, left_alone: 90 }
+}
+
+test "a saved figure that's wrong is put right when its season is opened" {
+  set_time_limit(3m)
+  tab = open_season(7)
+  store_finish(tab, Finish { season: 7, stars: 70, left_alone: 12 })
+  reload(tab)
+  expect listed(tab) == ["Season 7 70 68 +2 Bring your own shovel"]
+}
+
+fn stored_finish(tab: BrowserTab, key: Str) -> Finish? {
+  json.try_decode<Finish>(try tab.stored_file("finishes/{key}")?.text())
 }

@@ -36,7 +36,7 @@ task keep_up {
 }
 
 // A worker can't start while its script won't load, as when the network is down, so this tries again.
-fn work_out(number: Int) -> Untouched {
+pub fn work_out(number: Int) -> Untouched {
   loop {
     is_free = await SpareTime.wait() == :free
     if is_free and await worker.run(() => Untouched(number)) is some(played) { return played }
