@@ -57,6 +57,7 @@ test "the time-lapse switches to the inn left alone, at the same moment" {
   tab.resize(360, 740)
   expect not tab.overflows_horizontally(css("html"))
     and tab.bounding_box("Time-lapse").width > 200.0
+  expect tab.bounding_box(css(".time-lapse span")).height < 30.0
 
   // It's off again at the next ending.
   tab.click("Same winds again")

@@ -19,7 +19,7 @@ label { display: flex; align-items: center; gap: 0.5rem; min-height: 2.75rem; ma
 
 /* Where the map is narrow, the slider gets a row to itself. */
 @media (max-width: 64rem) {
-  .time-lapse { flex-wrap: wrap; row-gap: 0; height: auto; padding-top: 0.5rem }
-  input[type="range"] { flex-basis: 70% }
-  span { flex: 1; text-align: start }
+  .time-lapse { display: grid; grid-template-columns: auto 1fr auto; row-gap: 0; height: auto; padding-top: 0.5rem }
+  input[type="range"] { grid-column: span 2; width: 100% }
+  span { grid-column: span 2; text-align: start }
 }
