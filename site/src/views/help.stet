@@ -3,7 +3,8 @@ import widgets/dialog { Dialog }
 import widgets/shortcuts
 import ../keys
 import ../rules/going { deepest_wade }
-import ../rules/guest_book { Grievance, most_stars }
+import ../rules/guest_book { Grievance, most_stars, stars_to_be_had }
+import ../rules/margin { Title }
 import ./welcome { Advice }
 
 pub view Help(on.close) {
@@ -23,6 +24,7 @@ pub view Help(on.close) {
           for grievance in Grievance.all { <li>"{grievance.label} {cost_of(grievance)}"</li> }
         </ul>
         <p>"Anyone who gets a bed gives at least one."</p>
+        <AgainstLeftAlone/>
         <h3>"Sweeping by the keys"</h3>
         <p>
           "B takes up the broom, at a guest who's calling for help or else at the red door. "
@@ -33,6 +35,35 @@ pub view Help(on.close) {
     </div>
     <footer><button class="primary" on.click={on.close()}>"Back to the inn"</button></footer>
   </Dialog>
+}
+
+view AgainstLeftAlone() {
+  <h3>"The inn left alone"</h3>
+  <p>
+    "Left alone is the same season with the fences where they start, and no sweeping. "
+    "Your margin is your guests' stars less those that the same guests gave there. "
+    "The guest book shows it for each guest, and its heading for all who have signed."
+  </p>
+  <p>
+    "Your title goes by the margin, as a share of the stars that the inn left alone fell short of {stars_to_be_had}:"
+  </p>
+  <ul class="titles">
+    for title in Title.all { <li><b>{title.words}</b>" for {what_earns(title)}"</li> }
+  </ul>
+  <p>
+    "At the ending, the “Left alone” switch or the L key shows that inn in the time-lapse. "
+    "“Seasons kept” lists your best in each season that you've finished, and choosing one plays it again."
+  </p>
+}
+
+fn what_earns(title: Title) -> Str {
+  match title {
+    :chimney => "doing worse"
+    :shovel => "less than a quarter"
+    :rustic => "a quarter"
+    :detour => "half"
+    :jewel => "three quarters"
+  }
 }
 
 // Nobody gives up on water until they've waited for three hours, and they mind that too.

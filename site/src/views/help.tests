@@ -21,3 +21,19 @@ test "each figure in the help is the least that its grievance really costs a gue
     expect listed[index].cut(',').0 == "{grievance.label} −{5 - best}"
   }
 }
+
+test "the help explains the inn left alone, the titles and the seasons kept" {
+  set_time_limit(2m)
+  tab = open_season(1)
+  tab.click("How to play")
+  expect tab.texts(css(".titles li")) == [
+    "A dune with a chimney for doing worse",
+    "Bring your own shovel for less than a quarter",
+    "Rustic, with texture for a quarter",
+    "Worth the detour for half",
+    "The jewel of the desert road for three quarters",
+  ]
+  for words in ["Left alone is", "Your margin is", "the L key", "“Seasons kept” lists"] {
+    expect tab.has_text(css("dialog"), words)
+  }
+}
