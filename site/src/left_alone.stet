@@ -35,7 +35,8 @@ task keep_up {
   @latest = await work_out(game.season_number)
 }
 
-// A worker can't start while its script won't load, as when the network is down, so this tries again.
+// A worker can't start while its script won't load, as when the network is down, so this tries
+// again.
 pub fn work_out(number: Int) -> Untouched {
   loop {
     is_free = await SpareTime.wait() == :free

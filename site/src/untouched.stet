@@ -13,6 +13,7 @@ pub type Untouched {
 
 pub fn Untouched.new(number: Int) -> Untouched {
   claim result.number == number and result.departures.size == 33
+  claim every id in 0..33 { result.departures.count(it => it.id == id) == 1 }
   claim before Season.new(played) { played == number }
   claim Season.move_fence never called and Season.sweep never called
 

@@ -57,6 +57,6 @@ pub fn title_for(stars: Int, left_alone: Int) -> Title {
 }
 
 pub proof fn more_stars_never_earn_a_worse_title(fewer: Int, more: Int, left_alone: Int) {
-  require fewer <= more and 0 <= left_alone <= 165
+  require 0 <= fewer <= more <= 165 and 0 <= left_alone <= 165
   claim Int(title_for(fewer, left_alone)) <= Int(title_for(more, left_alone))
 }

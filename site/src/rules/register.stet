@@ -29,6 +29,12 @@ pub type Register {
   claim @guests.count(guest => needs_bed(guest)) <= bed_count
   // Nobody is lost, and nobody is counted twice.
   claim @expected.size + @guests.size + @departures.size == 33
+  claim every id in 0..33 {
+    @expected.count(it => it.id == id)
+        + @guests.count(it => it.id == id)
+        + @departures.count(it => it.id == id)
+      == 1
+  }
 
 fn sleepers(guests: [Guest], door: Door) -> Int {
   guests.count(guest => guest.stage == :asleep(door))
@@ -41,9 +47,16 @@ pub fn Register.new(edit rng: Rng) -> Register {
   var expected = List<Booking>()
   for day, count in guests_each_day {
     invariant expected.size == guests_each_day[..day].sum()
+    invariant every id in 0..33 {
+      expected.count(it => it.id == id) == if id < expected.size { 1 } else { 0 }
+    }
 
     gap = 7 * calendar.ticks_per_hour / count
     for place in 0..count {
+      invariant every id in 0..33 {
+        expected.count(it => it.id == id) == if id < expected.size { 1 } else { 0 }
+      }
+
       expected.push(Booking {
         id: expected.size,
         gate: if rng.chance(0.5) { :west } else { :east },
@@ -53,6 +66,8 @@ pub fn Register.new(edit rng: Rng) -> Register {
     }
   }
 
+  prove expected.size == 33
+  prove every id in 0..33 { expected.count(it => it.id == id) == 1 }
   Register { expected }
 }
 

@@ -58,7 +58,9 @@ view Notices() {
 
   <div class="notices" role="status">
     if game.phase == :over {
-      <p class="whose">if time_lapse.shows_left_alone { "The inn left alone" } else { "Your inn" }</p>
+      <p class="whose">
+        if time_lapse.shows_left_alone { "The inn left alone" } else { "Your inn" }
+      </p>
     }
     if game.phase == :paused { <p>"Paused. You can still move fences."</p> }
     if game.is_looking_ahead { <p>"The arrows and shelters are tomorrow's."</p> }
@@ -105,7 +107,9 @@ fn animate(canvas: HTMLCanvasElement) {
 }
 
 fn scene_now() -> Scene {
-  if game.phase == :over { return time_lapse.frame?.scene else panic("a season that's over has pictures") }
+  if game.phase == :over {
+    return time_lapse.frame?.scene else panic("a season that's over has pictures")
+  }
 
   var scene = Scene.of(game.current, game.since_tick)
   if game.is_looking_ahead { scene.wind_map = game.tomorrows_air }
