@@ -55,7 +55,7 @@ view Seasons(on.choose: Int) {
       }
     }
   </data_table.Table>
-  if @table.page_count > 1 { <data_table.Footer table={@table}/> }
+  if @table.records.size > data_table.Query {}.page_size { <data_table.Footer table={@table}/> }
 }
 
 view AgainstLeftAlone(best: Finish, field: Str) {

@@ -102,4 +102,6 @@ test "a long list is in pages" {
   tab.click("Seasons kept")
   for _ in 0..2 { tab.click("Next page") }
   expect tab.texts(css("dialog tbody tr")).last() == "Season 1 61 90 −29 A dune with a chimney"
+  tab.type("Rows per page", "100")
+  expect tab.count(css("dialog tbody tr")) == 60 and tab.is_visible("Rows per page")
 }
