@@ -43,7 +43,7 @@ pub live entries = guest_book.entries(@departures, @season_number)
 pub live stars = guest_book.total_stars(@departures)
 
 live best = storage.slot("best-stars", 0)
-pub live best_stars = max(@best.value, @stars)
+pub live best_stars = max(max(@best.value, kept.most_stars), @stars)
 
 pub live has_tomorrow = @current.day() < calendar.day_count - 1
 

@@ -10,6 +10,7 @@ live saved = storage.records<Finish>("finishes")
 pub live is_loading = @saved.is_loading
 live bests = finishes.bests(@saved.all.values())
 pub live best_here = @bests.get(game.season_number)?.stars
+pub live most_stars = @bests.values().map(it => it.stars).max() else 0
 pub live listed = if @is_loading { none } else { some(finishes.ranked(@bests.values())) }
 
 pub fn keep_this_season() {

@@ -48,13 +48,14 @@ test "the game plays on when what's saved is damaged and nothing more can be"
   tab.store_file("finishes/7-900", `{"season":7,"stars":900}`.bytes)
   tab.store_file("finishes/7-100", `{"season":7,"st`.bytes)
   store_finish(tab, Finish { season: 7, stars: 20 })
+  store_finish(tab, Finish { season: 31, stars: 148, left_alone: 148 })
   reload(tab)
   expect tab.is_visible("Your best here: 20.")
 
   tab.set_storage_full(true)
   hurry_to_the_end(tab)
   wait(2s)
-  expect figure(tab, "Most stars yet") == "68" and figure(tab, "Best in these winds") == "68"
+  expect figure(tab, "Most stars yet") == "148" and figure(tab, "Best in these winds") == "68"
   expect tab.stored_file("finishes/7-68") is none
   expect tab.is_visible("Your changes couldn't be saved on this device.")
   tab.click("Same winds again")
