@@ -24,7 +24,8 @@ balance in about two minutes.
 - The wind changes at every dawn, and the forecast is always right. **Tomorrow's wind** shows what
   your fences will do then.
 - Keys: 1 to 4 choose a fence, the arrows move it and R turns it. P pauses, H hurries, T shows
-  tomorrow's wind and ? shows the help. You can move fences and sweep while paused.
+  tomorrow's wind and ? shows the help. You can move fences and sweep while paused. At the ending, L
+  switches the time-lapse to the inn left alone.
 - **B takes up the broom,** and lets go of any fence. It starts on the guest whose plea is showing, or
   else on the red door's step, and points downwind. The arrows move it, R turns it clockwise, and S
   sweeps one slab as a pointer would, and repeats if held. Escape, choosing a fence, a press on the map
@@ -96,9 +97,22 @@ Your *margin* is your guests' stars less the stars that those same guests gave l
   the sand in each tick. Nothing changes the forecast, and each day's wind differs from the last.
   The shapes of the shelters and the fast lanes are only tested.
 - **No door ever has more than two sleepers, and nobody arrives to find the inn full.**
-- **The guests who are expected, here or in the book always add up to 33.** The season ends exactly
-  when its seven days are up and the book has 33 entries.
+- **Each of the 33 guests is always expected, here or in the book, exactly once.** The season ends
+  exactly when its seven days are up and the book has 33 entries.
 - A guest gives no stars exactly when they turned back, and five exactly when they had no grievance.
+- **The inn left alone is played from its season's number, with no fence moved and nothing swept,**
+  until each of the 33 guests has signed its book once. That its pictures are of that season, and that
+  the page never shows another season's figures, is only tested.
+- **The margin is the sum, over the entries in the book, of each guest's stars less that same guest's
+  left alone.** The title and "Seasons kept" go by the difference of the two totals, and that this is
+  the same for a full book is only tested.
+- **Each title is given exactly for its share,** with no rounding. More stars never earn a worse one,
+  level earns only the shovel unless it's 165, and 165 always earns the jewel.
+- **A season's best is the highest of the scores that were read for that season,** and two results only
+  share a place in storage if they have the same season and stars. So no save can replace another
+  score. That finishing saves one, and that they're all read back, is only tested.
+- **Ranking the seasons kept drops and repeats none,** and puts the largest margin first, with ties by
+  the lower number. The table that draws them is only tested.
 
 The rules about guests are proved of every tick of a season, on its own sand, the player's fences and
 the beds as each guest finds them. rules/conduct.stet states them.
@@ -118,14 +132,20 @@ calls that finish, and that a route search and a season do finish is only tested
   from 68 to 148 of the 165 stars. Seasons 1, 2 and 7 are hard ones, where it averages under 55% and
   fences win over 70%. `stet test` plays those and every fifth season, and the script plays all 100.
 - The guests' timetable, how fast they walk, how long they wait, their grievances and their remarks.
-  That the 33 in the book are all different, and that the score is the sum of their stars.
+  That the score is the sum of their stars.
 - Road reads Fenced exactly when the fences alone leave no route along it from end to end, whatever
   the sand. The paths to the doors and the well don't count as road.
 - A worse season leaves the best score in place, and a better one replaces it.
+- Two tabs keep each other's results, even when they finish the same season together. The game plays
+  on when what's saved is damaged or saving is refused.
+- Working out the inn left alone leaves the player's season as the rules alone would play it, and
+  doesn't hold up "Open the inn". It runs in a worker. Timed by hand, it took three seconds with no
+  stall of the page, and a list of all 9,999 seasons opened in under a tenth of a second.
 - All of the page. Its tests drag, sweep and play a whole season in Chromium, and compare the figures
   and some of the canvas's pixels with the rules' own answers. They also check that a sweep by the keys
   matches a pointer's, and when the browser asks before a reload. Their browser always says yes, so
-  saying no has only been tried by hand.
+  saying no has only been tried by hand. They read what a screen reader is given, but no real one has
+  been tried.
 
 ### Where the brief was silent
 
@@ -139,6 +159,14 @@ calls that finish, and that a route search and a season do finish is only tested
 - Guests mind an hour of waiting, eight steps in that are sandy or off the road, and two hours of
   their door being buried while they sleep. So going without water always costs a star for the wait too.
 - A fence can't stand on a building, a doorstep or another fence, or cross one. It can block the road.
+- Until the inn left alone is ready, the ending is headed "The season is over" and its switch is
+  disabled. If the worker can't start, it's tried again every five seconds.
+- A season's stars left alone are saved with its score, since they take seconds to work out. One that
+  was saved without them is listed last, with no margin or title, until they've been worked out in the
+  background. A saved figure is worked out afresh whenever its season is opened, and put right if it
+  differs. So a change to the rules should also drop the saved figures.
+- "Seasons kept" is in pages of 25. A damaged result is passed over. If saving is refused, a notice says
+  so, and the result lasts until the tab is closed.
 
 ## The code
 
@@ -147,8 +175,10 @@ calls that finish, and that a route search and a season do finish is only tested
 | rules/ | The game with no page in it. Start with season.stet, sand.stet, route.stet and conduct.stet |
 | draw/ | Paints a `Scene` on the canvas |
 | game.stet, hands.stet, held_broom.stet, keys.stet, time_lapse.stet | The page's state, and what changes it |
+| untouched.stet, left_alone.stet | Play the inn left alone, and hand it to the page |
+| kept.stet | The finished seasons that are saved |
 | views/ | The markup and its styles |
 
-It uses Stet's look, icons, dialogs, toasts, tooltips and shortcuts. It leaves out extra/zoomable,
-since a drag on the map already carries a fence or sweeps, and extra/data_table, since the guest book
-is prose to read in order.
+It uses Stet's look, icons, dialogs, toasts, tooltips and shortcuts, and extra/data_table for "Seasons
+kept". The guest book isn't such a table, since it's prose to read in order. It leaves out
+extra/zoomable, since a drag on the map already carries a fence or sweeps.
