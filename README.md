@@ -32,6 +32,7 @@ balance in about two minutes.
   or the season's end puts it down, and so does restarting. B again takes it back to where it would
   start. A screen reader hears its cell, its direction and the depth there, at once for what you do and
   every four seconds for what the wind does.
+- **Hang the sign** on a door with the button in its row, to send guests next door. D moves it on.
 
 On a phone, the notices have a strip of their own under the map, or above it if the phone is sideways.
 
@@ -39,6 +40,22 @@ The address has the season's number, so a friend who opens it gets the same wind
 under way isn't saved. A reload starts it again, so from "Open the inn" until the ending the browser
 asks before you reload or leave. When a season ends, the buttons that start another wait two seconds,
 so that a late press on the broom can't wipe the guest book. "Seasons kept" is one of them.
+
+### The sign
+
+You have one sign, "Next door, please". While it hangs on a door, arriving guests make for the other
+doors, from their next step. Guests who are in bed, fetching water or leaving take no notice of it.
+
+- **It never shuts a guest out.** One who has no route to a free bed behind another door takes the
+  sign's door after all, without waiting. The ticket doesn't say so, but the brief has guests turn
+  back only when there's no route, and that outranks it.
+- **A door's button** hangs it there, or takes it down if it's there already. **D** moves it from down
+  to blue, red, green and down again. Both work from "Open the inn" until the ending, paused or not, and
+  leave a chosen fence or a held broom as it was.
+- It costs nothing, and stays until you move it. Every season starts with it down, as does a restart,
+  and the inn left alone never hangs it.
+- The map shows it at its door, at night and above any sand, and so does the time-lapse. The door's row
+  says that it's there, and a screen reader hears where it has gone.
 
 ### Against the inn left alone
 
