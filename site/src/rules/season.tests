@@ -74,3 +74,26 @@ test "in season 92, six guests who lose both ends of the road keep walking" {
     expect book.first_where(entry => entry.name == name)?.stars == 5
   }
 }
+
+// A checksum of where each guest is in every tick, of the guest book, and of the sand at the end.
+fn checksum(take season: Season) -> Int {
+  var numbers = List<Int>()
+  while not season.is_over() {
+    season.advance()
+    for guest in season.register.guests { numbers.extend([guest.id, guest.at, guest.effort_left]) }
+  }
+
+  for entry in season.register.departures {
+    numbers.extend([entry.id, entry.tick, guest_book.stars_for(entry.stay)])
+  }
+
+  var sum = 0
+  for number in numbers + season.sand.depths { sum = (sum * 31 + number).floor_mod(1_000_000_007) }
+  sum
+}
+
+test "a season goes step for step as it did before there was a sign" {
+  set_time_limit(3m)
+  expect [1, 7, 47, 92].map(number => checksum(Season(number)))
+    == [369829389, 166509416, 403599737, 845326316]
+}
