@@ -16,6 +16,7 @@ pub fn Untouched.new(number: Int) -> Untouched {
   claim every id in 0..33 { result.departures.count(it => it.id == id) == 1 }
   claim before Season.new(played) { played == number }
   claim Season.move_fence never called and Season.sweep never called
+  claim Season.hang_sign never called
 
   var season = Season(number), frames = List<Frame>()
   film.record(edit frames, season)

@@ -7,11 +7,11 @@ import ./register { Departure, Register }
 import ./route { Route, Terrain, is_cut_off, is_easiest, walk }
 
 // Someone may come, then each guest has a turn, and then someone who has gone may sign the book.
-pub spec fn is_fair_tick(was: Register, now: Register, terrain: Terrain) -> Bool {
+pub spec fn is_fair_tick(was: Register, now: Register, terrain: Terrain, sign: Door?) -> Bool {
   any present: List<Guest> {
     any moved: List<Guest> {
       is_fair_welcome(was.guests, present)
-        and is_fair_round(present, moved, terrain)
+        and is_fair_round(present, moved, terrain, sign)
         and is_fair_farewell(moved, was.departures, now)
     }
   }
@@ -49,9 +49,15 @@ pub spec fn is_entrance(cell: Cell, gate: Gate, terrain: Terrain, free_doors: [D
 pub spec fn detour(cell: Cell, gate: Gate) -> Int { (row_of(cell) - row_of(gate.cell)).abs() }
 
 // Guests take their turns in order, so each finds the beds as the earlier ones have left them.
-pub spec fn is_fair_round(was: [Guest], now: [Guest], terrain: Terrain) -> Bool {
+pub spec fn is_fair_round(was: [Guest], now: [Guest], terrain: Terrain, sign: Door?) -> Bool {
   now.size == was.size and every index in 0..was.size {
-    is_fair_turn(was[index], now[index], terrain, doors_with_room(now[..index] + was[index..]))
+    is_fair_turn(
+      was[index],
+      now[index],
+      terrain,
+      doors_with_room(now[..index] + was[index..]),
+      sign,
+    )
   }
 }
 
@@ -81,13 +87,23 @@ pub spec fn wants(stage: Stage, free_doors: [Door]) -> [Cell] {
   }
 }
 
-// Where a guest is making for. One who's leaving only goes round if they can't reach the paving.
-pub spec fn aims(guest: Guest, terrain: Terrain, free_doors: [Door]) -> [Cell] {
-  first_choice = wants(guest.stage, free_doors)
-  if guest.stage == :leaving and is_cut_off(terrain, guest.at, first_choice) {
+// The steps of the doors that have a free bed and no sign.
+pub spec fn next_doors(free_doors: [Door], signed: Door) -> [Cell] {
+  wants(:arriving, free_doors.filter(door => door != signed))
+}
+
+// Where a guest is making for. One who's arriving heeds the sign if they can reach a bed elsewhere,
+// and one who's leaving only goes round if they can't reach the paving.
+pub spec fn aims(guest: Guest, terrain: Terrain, free_doors: [Door], sign: Door?) -> [Cell] {
+  wanted = wants(guest.stage, free_doors)
+  if guest.stage == :arriving
+      and sign is some(signed)
+      and not is_cut_off(terrain, guest.at, next_doors(free_doors, signed)) {
+    next_doors(free_doors, signed)
+  } else if guest.stage == :leaving and is_cut_off(terrain, guest.at, wanted) {
     grounds.ways_round
   } else {
-    first_choice
+    wanted
   }
 }
 
@@ -110,7 +126,13 @@ pub spec fn is_stranded(at: Cell, terrain: Terrain) -> Bool {
   }
 }
 
-pub spec fn is_fair_turn(was: Guest, now: Guest, terrain: Terrain, free_doors: [Door]) -> Bool {
+pub spec fn is_fair_turn(
+  was: Guest,
+  now: Guest,
+  terrain: Terrain,
+  free_doors: [Door],
+  sign: Door?,
+) -> Bool {
   opaque
 
   // Someone who is at the road's end and ready for a step first comes round to their way in.
@@ -118,7 +140,7 @@ pub spec fn is_fair_turn(was: Guest, now: Guest, terrain: Terrain, free_doors: [
     and was.effort_left <= guest.pace
     and any gate: Gate { was.at == gate.cell }
   ready = Guest { ..was, at: if is_entering { now.from } else { was.at } }
-  goals = aims(ready, terrain, free_doors)
+  goals = aims(ready, terrain, free_doors, sign)
 
   now.id == was.id
     and (every gate: Gate {
@@ -126,7 +148,8 @@ pub spec fn is_fair_turn(was: Guest, now: Guest, terrain: Terrain, free_doors: [
     })
     and walks_well(ready, now, terrain, goals)
     and waits_well(ready, now, terrain, goals)
-    and moves_on_well(ready, now, terrain, free_doors)
+    and moves_on_well(ready, now, terrain, free_doors, sign)
+    and heeds_the_sign(ready, now, terrain, free_doors, sign)
     and leaves_well(was, now, terrain)
     and (not now.stay.has_turned_back
       or was.stay.has_turned_back
@@ -169,6 +192,21 @@ spec fn waits_well(was: Guest, now: Guest, terrain: Terrain, goals: [Cell]) -> B
     and (now.at == was.at or now.ticks_stuck == 0)
 }
 
+// Nobody goes to bed under the sign while they have a route to a free bed behind another door.
+spec fn heeds_the_sign(
+  was: Guest,
+  now: Guest,
+  terrain: Terrain,
+  free_doors: [Door],
+  sign: Door?,
+) -> Bool {
+  if was.stage == :arriving and now.stage is :asleep(door) and sign == some(door) {
+    is_cut_off(terrain, was.at, next_doors(free_doors, door))
+  } else {
+    true
+  }
+}
+
 // Nobody who's leaving waits, or is taken off the map, while they have a way to walk off it.
 pub spec fn leaves_well(was: Guest, now: Guest, terrain: Terrain) -> Bool {
   waits =
@@ -183,8 +221,14 @@ pub spec fn leaves_well(was: Guest, now: Guest, terrain: Terrain) -> Bool {
 
 // A guest goes on to the next thing only by getting what they wanted, or by having no route to it
 // once their patience has run out. Their stay records which it was.
-spec fn moves_on_well(was: Guest, now: Guest, terrain: Terrain, free_doors: [Door]) -> Bool {
-  goals = aims(was, terrain, free_doors)
+spec fn moves_on_well(
+  was: Guest,
+  now: Guest,
+  terrain: Terrain,
+  free_doors: [Door],
+  sign: Door?,
+) -> Bool {
+  goals = aims(was, terrain, free_doors, sign)
   is_there = goals.has(was.at)
   gives_up = is_cut_off(terrain, was.at, goals) and was.ticks_stuck >= 60
   turns_back = was.stage == :arriving and now.stage == :leaving

@@ -124,9 +124,10 @@ pub fn Guest.goals(self, free_doors: [Door]) -> List<Cell> {
   }
 }
 
-// Someone who's leaving and can't reach the paving at either end goes round, along the edge.
-fn Guest.find_route(self, terrain: Terrain, free_doors: [Door]) -> List<Direction>? {
-  spec goals = aims(self, terrain, free_doors)
+// Someone who's arriving tries the doors without the sign first. Someone who's leaving and can't
+// reach the paving at either end goes round, along the edge.
+fn Guest.find_route(self, terrain: Terrain, free_doors: [Door], sign: Door?) -> List<Direction>? {
+  spec goals = aims(self, terrain, free_doors, sign)
   claim match result {
     some(route) => is_easiest(terrain, @at, goals, route) and not is_cut_off(terrain, @at, goals)
     none => is_cut_off(terrain, @at, goals)
@@ -137,6 +138,11 @@ fn Guest.find_route(self, terrain: Terrain, free_doors: [Door]) -> List<Directio
       some(route) => not route.is_empty() or is_way_off(@at)
       none => is_stranded(@at, terrain)
     }
+  }
+
+  if @stage == :arriving and sign is some(signed) {
+    next_door = easiest_route(terrain, @at, @goals(free_doors.filter(door => door != signed)))
+    if next_door is not none { return next_door }
   }
 
   proof conduct.ways_round_are_the_ways_off()
@@ -165,9 +171,16 @@ pub fn Guest.pass_time(edit self, sand: Sand, tick: Int) -> Bool {
 }
 
 // The sand never keeps still, so a guest thinks again before every step.
-pub fn Guest.decide(edit self, terrain: Terrain, sand: Sand, free_doors: [Door], tick: Int) {
+pub fn Guest.decide(
+  edit self,
+  terrain: Terrain,
+  sand: Sand,
+  free_doors: [Door],
+  sign: Door?,
+  tick: Int,
+) {
   proved require @is_outside()
-  spec goals = aims(old self, terrain, free_doors)
+  spec goals = aims(old self, terrain, free_doors, sign)
   spec is_stuck = is_cut_off(terrain, old @at, goals)
 
   // Each step is the first of an easiest passable route.
@@ -192,7 +205,7 @@ pub fn Guest.decide(edit self, terrain: Terrain, sand: Sand, free_doors: [Door],
   claim @stage != :arriving or old @stage == :arriving
 
   @from = @at
-  found = @find_route(terrain, free_doors)
+  found = @find_route(terrain, free_doors, sign)
   @route = found else []
   if found is none {
     @wait(terrain)

@@ -14,11 +14,12 @@ fn walk_for(
   sand: Sand,
   doors: [Door] = Door.all,
   fences: [Fence] = [],
+  sign: Door? = none,
 ) -> ignorable List<Cell> {
   terrain = terrain_of(sand, fences.flat_map(fence => fence.posts()))
   var trail = List<Cell>()
   for tick in 0..ticks {
-    if guest.pass_time(sand, tick) { guest.decide(terrain, sand, doors, tick) }
+    if guest.pass_time(sand, tick) { guest.decide(terrain, sand, doors, sign, tick) }
     trail.push(guest.at)
   }
 
@@ -198,7 +199,7 @@ fn leaver(from: Cell) -> Guest { Guest { ..Guest(0, from, 0), stage: :leaving } 
 // Returns the guest as they are when they've gone.
 fn see_out(take guest: Guest, terrain: Terrain) -> Guest {
   for tick in 0..1000 {
-    if guest.pass_time(bare, tick) { guest.decide(terrain, bare, [], tick) }
+    if guest.pass_time(bare, tick) { guest.decide(terrain, bare, [], none, tick) }
   }
 
   expect guest.stage == :gone
@@ -226,7 +227,52 @@ test "a guest takes the paving however far it is, and otherwise the easiest way 
 
 test "a guest who's going round turns back to the paving as soon as it opens" {
   var guest = leaver(at(55, 22))
-  guest.decide(edges_open_at([at(59, 22)]), bare, [], 0)
+  guest.decide(edges_open_at([at(59, 22)]), bare, [], none, 0)
   expect guest.at == at(56, 22)
   expect see_out(guest, edges_open_at([at(59, 22), at(59, 34)])).at == at(59, 34)
+}
+
+test "the sign sends a guest to the easiest of the other doors, from either end of the road" {
+  cases: List<(Gate, Door, Door)> = [
+    (:west, :blue, :red), (:west, :red, :blue), (:west, :green, :blue),
+    (:east, :blue, :green), (:east, :red, :green), (:east, :green, :red),
+  ]
+  for (gate, sign, bed) in cases {
+    var guest = Guest(0, gate.cell, 900)
+    walk_for(edit guest, 200, bare, sign: sign)
+    expect guest.stage == :asleep(bed) and guest.stay.ticks_waited == 0
+  }
+}
+
+test "a guest who has reached the step still goes next door, and comes back if the sign is moved" {
+  var guest = Guest(0, Door.blue.step, 900)
+  walk_for(edit guest, 10, bare, sign: :blue)
+  expect guest.stage == :arriving and guest.at != Door.blue.step
+  walk_for(edit guest, 30, bare, sign: :red)
+  expect guest.stage == :asleep(:blue)
+}
+
+test "a guest takes the sign's door without waiting, if the others are full or out of reach" {
+  cases: List<(Sand, List<Door>)> = [(bare, [:blue]), (heaped(Door.red.step, 40), [:blue, :red])]
+  for (sand, doors) in cases {
+    var guest = Guest(0, Gate.west.cell, 900)
+    walk_for(edit guest, 200, sand, doors: doors, sign: :blue)
+    expect guest.stage == :asleep(:blue) and guest.stay == Stay { door: :blue }
+  }
+}
+
+test "a guest who was falling back on the sign's door heeds it once another is dug out" {
+  var guest = Guest(0, Gate.west.cell, 900)
+  walk_for(edit guest, 50, heaped(Door.red.step, 40), doors: [:blue, :red], sign: :blue)
+  expect guest.stage == :arriving and grid.column_of(guest.at) > 15
+  walk_for(edit guest, 150, bare, doors: [:blue, :red], sign: :blue)
+  expect guest.stage == :asleep(:red)
+}
+
+test "a guest who has a bed takes no notice of the sign" (sign: Door) {
+  var unsigned = Guest(0, Door.blue.step, 60)
+  walk_for(edit unsigned, 1, bare)
+  var signed = copy unsigned
+  expect walk_for(edit signed, 300, bare, sign: sign) == walk_for(edit unsigned, 300, bare)
+  expect signed == unsigned and signed.stage == :gone and signed.stay.has_had_water
 }

@@ -83,11 +83,11 @@ pub fn Register.stuck(self) -> List<Guest> { @guests.filter(guest => guest.ticks
 
 pub fn Register.has_seen_everyone_off(self) -> Bool { @expected.is_empty() and @guests.is_empty() }
 
-pub fn Register.advance(edit self, sand: Sand, fences: Fences, tick: Int) {
-  claim is_fair_tick(old self, self, terrain_of(sand, fences.posts()))
+pub fn Register.advance(edit self, sand: Sand, fences: Fences, sign: Door?, tick: Int) {
+  claim is_fair_tick(old self, self, terrain_of(sand, fences.posts()), sign)
 
   @admit(tick)
-  @let_all_act(sand, fences, tick)
+  @let_all_act(sand, fences, sign, tick)
   @see_off(tick)
 }
 
@@ -103,9 +103,9 @@ fn Register.admit(edit self, tick: Int) {
   _ = @expected.remove(0)
 }
 
-fn Register.let_all_act(edit self, sand: Sand, fences: Fences, tick: Int) {
+fn Register.let_all_act(edit self, sand: Sand, fences: Fences, sign: Door?, tick: Int) {
   spec terrain = terrain_of(sand, fences.posts())
-  claim is_fair_round(old @guests, @guests, terrain)
+  claim is_fair_round(old @guests, @guests, terrain, sign)
   claim identical(self, Register { ..old self, guests: @guests })
 
   for index in 0..@guests.size {
@@ -116,14 +116,15 @@ fn Register.let_all_act(edit self, sand: Sand, fences: Fences, tick: Int) {
         @guests[done],
         terrain,
         doors_with_room(@guests[..done] + (old @guests)[done..]),
+        sign,
       )
     }
 
-    @let_act(index, sand, fences, tick)
+    @let_act(index, sand, fences, sign, tick)
   }
 }
 
-fn Register.let_act(edit self, index: Int, sand: Sand, fences: Fences, tick: Int) {
+fn Register.let_act(edit self, index: Int, sand: Sand, fences: Fences, sign: Door?, tick: Int) {
   require 0 <= index < @guests.size
   spec before = (old @guests)[index]
 
@@ -132,6 +133,7 @@ fn Register.let_act(edit self, index: Int, sand: Sand, fences: Fences, tick: Int
     @guests[index],
     terrain_of(sand, fences.posts()),
     doors_with_room(old @guests),
+    sign,
   )
   claim identical(self, Register {
     ..old self,
@@ -143,11 +145,16 @@ fn Register.let_act(edit self, index: Int, sand: Sand, fences: Fences, tick: Int
     conduct.is_shut_out(before.at, terrain_of(sand, fences.posts()), old @free_doors())
   }
 
+  // Wherever the sign hangs, nobody is turned out of bed before their time.
+  claim if before.stage is :asleep(_) and tick < before.wakes_at {
+    @guests[index].stage == before.stage and @guests[index].wakes_at == before.wakes_at
+  }
+
   var guest = copy @guests[index]
   if guest.pass_time(sand, tick) {
     (terrain, free_doors) = (terrain_of(sand, fences.posts()), @free_doors())
     guest.come_round(terrain, free_doors)
-    guest.decide(terrain, sand, free_doors, tick)
+    guest.decide(terrain, sand, free_doors, sign, tick)
   }
 
   @guests[index] = guest

@@ -1,7 +1,7 @@
-fn run(sand: Sand, ticks: Int) -> Register {
+fn run(sand: Sand, ticks: Int, sign: Door? = none) -> Register {
   var rng = random.new(1)
   var register = Register(edit rng)
-  for tick in 0..ticks { register.advance(sand, Fences(), tick) }
+  for tick in 0..ticks { register.advance(sand, Fences(), sign, tick) }
   register
 }
 
@@ -19,6 +19,16 @@ test "with no sand, all 33 guests sleep and drink, and each leaves once" {
 test "six guests fill every bed" {
   register = run(Sand(grounds.walls), tick_at(5, 28))
   expect Door.all.map(door => register.sleepers(door)) == [2, 2, 2]
+}
+
+test "the sign's door fills last, and with no sand the sign costs nobody a bed or a wait" {
+  set_time_limit(2m)
+  for sign in Door.all {
+    expect run(Sand(grounds.walls), tick_at(1, 28), sign: sign).sleepers(sign) == 0
+    expect run(Sand(grounds.walls), tick_at(5, 28), sign: sign).beds_taken().size == 6
+    stays = run(Sand(grounds.walls), 8 * 480, sign: sign).departures.map(it => it.stay)
+    expect stays.size == 33 and stays.all(stay => stay.has_had_water and stay.ticks_waited == 0)
+  }
 }
 
 test "when three guests make for the one open door, the third turns back" {
@@ -50,7 +60,7 @@ test "guests come when they're due by either end of the road, and sign as they l
   // No one is held up for a bed in the first three days.
   for tick in 0..3 * 480 {
     signed = register.departures.size
-    register.advance(sand, Fences(), tick)
+    register.advance(sand, Fences(), none, tick)
     expect register.expected.size == bookings.count(booking => booking.due > tick)
     if bookings.first_where(booking => booking.due == tick) is some(booking) {
       guest = register.guests.last() else panic("nobody came")
@@ -69,7 +79,7 @@ test "a guest who is waiting at a buried road's end comes round it once a door i
 
   var register = run(shut, tick_at(0, 11))
   expect register.guests.size == 1 and register.guests[0].ticks_stuck > 0
-  for tick in tick_at(0, 11)..tick_at(0, 29) { register.advance(dug_out, Fences(), tick) }
+  for tick in tick_at(0, 11)..tick_at(0, 29) { register.advance(dug_out, Fences(), none, tick) }
   expect register.departures.map(it => it.stay.has_turned_back) == []
   expect register.beds_taken().size == 3
 }

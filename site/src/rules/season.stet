@@ -9,7 +9,7 @@ import ./drift
 import ./fences { Fence, FenceId, Fences }
 import ./going { terrain_of }
 import ./grid { Cell, Direction }
-import ./grounds
+import ./grounds { Door }
 import ./register { Register }
 import ./sand { Sand }
 import ./weather { Weather }
@@ -23,6 +23,8 @@ pub type Season {
   pub readonly air: Airflow,
   pub readonly register: Register,
   pub readonly broom: Broom = Broom(),
+  // The door that the one "Next door, please" sign hangs on, or none while it's down.
+  pub readonly sign: Door? = none,
   rng: Rng,
 }
   claim @sand.walls == grounds.walls
@@ -49,9 +51,12 @@ pub type Season {
   }
   // Nothing rewrites the forecast, so it's always right.
   claim every method { @forecast == old @forecast and @number == old @number }
+  // The sign stays where it is until the player moves it.
+  claim every method except [hang_sign] { @sign == old @sign }
 
 pub fn Season.new(number: Int) -> Season {
   claim result.tick == 0 and result.sand.blown_in == 0 and result.sand.blown_out == 0
+  claim result.sign is none
 
   var rng = random.new(number)
   forecast = weather.forecast(edit rng)
@@ -87,7 +92,8 @@ pub fn Season.advance(edit self) {
   claim @fences == old @fences
 
   // The guests keep their rules on the sand as this tick leaves it, among the player's fences.
-  claim old @is_over() or is_fair_tick(old @register, @register, terrain_of(@sand, @fences.posts()))
+  claim old @is_over()
+    or is_fair_tick(old @register, @register, terrain_of(@sand, @fences.posts()), @sign)
 
   // The sand is blown once in each tick, by that airflow and at today's strength.
   claim drift.blow.calls.size == @tick - old @tick
@@ -103,7 +109,7 @@ pub fn Season.advance(edit self) {
   today = copy @weather()
   for cell in today.inflow(@tick - @day() * ticks_per_day, edit @rng) { @sand.blow_in(cell) }
   drift.blow(edit @sand, @air, today.strength.tries, edit @rng)
-  @register.advance(@sand, @fences, @tick)
+  @register.advance(@sand, @fences, @sign, @tick)
   @broom.rest(@tick)
 
   @tick += 1
@@ -120,6 +126,14 @@ pub fn Season.move_fence(edit self, id: FenceId, to: Fence) -> ignorable Bool {
   if not @fences.move(id, to) { return false }
   @air = Airflow(@air.toward, @fences.all)
   true
+}
+
+// With no door, this takes the sign down.
+pub fn Season.hang_sign(edit self, door: Door?) {
+  // It costs nothing, moves no sand and turns nobody out of bed.
+  claim identical(self, Season { ..old self, sign: door })
+
+  @sign = door
 }
 
 // Returns where the slab was thrown, or none if nothing was swept.

@@ -1,5 +1,7 @@
+import ./calendar { tick_at }
 import ./guest_book
 import ./helpers { at }
+import ./register { Departure }
 
 fn after(take season: Season, ticks: Int) -> Season {
   for _ in 0..ticks { season.advance() }
@@ -96,4 +98,91 @@ test "a season goes step for step as it did before there was a sign" {
   set_time_limit(3m)
   expect [1, 7, 47, 92].map(number => checksum(Season(number)))
     == [369829389, 166509416, 403599737, 845326316]
+}
+
+// Each move is a tick, and the door that the sign is then hung on.
+fn play_with_sign(number: Int, moves: [(Int, Door?)], until: Int = 9 * ticks_per_day) -> Season {
+  var season = Season(number)
+  for (tick, door) in moves {
+    season = after(season, tick - season.tick)
+    season.hang_sign(door)
+  }
+
+  after(season, until - season.tick)
+}
+
+fn departure_of(season: Season, name: Str) -> Departure {
+  season.register.departures.first_where(it => {
+    guest_book.name_of(it.id, season.number).starts_with(name)
+  }) else panic("they haven't signed")
+}
+
+// Where Tariq, Mei and Captain Dray sleep in season 1.
+fn first_beds(moves: [(Int, Door?)]) -> List<Door?> {
+  season = play_with_sign(1, moves, until: tick_at(2, 6))
+  ["Tariq", "Mei", "Captain Dray"].map(name => departure_of(season, name).stay.door)
+}
+
+// The clock shows only the hour, so each of the ticket's times is tried early, midway and late.
+const within_the_hour = [0, 9, 19]
+
+test "a sign on the blue door sends its guests to the red, even one who's already on the road" {
+  set_time_limit(3m)
+  expect first_beds([]) == [:blue, :green, :blue]
+  for late in within_the_hour {
+    expect first_beds([(tick_at(0, 7) + late, :blue)]) == [:red, :green, :red]
+    expect first_beds([(tick_at(0, 11) + late, :blue)])[0] == :red
+  }
+}
+
+test "moving the sign from the blue door to the green brings Tariq back, and sends Mei on" {
+  set_time_limit(3m)
+  for late in within_the_hour {
+    expect first_beds([(tick_at(0, 7) + late, :blue), (tick_at(0, 11) + late, :green)])
+      == [:blue, :red, :blue]
+  }
+}
+
+test "a guest who's in bed when the sign goes up stays the night, and comes out under it" {
+  set_time_limit(3m)
+  undisturbed = departure_of(play_with_sign(1, [], until: tick_at(2, 6)), "Tariq")
+  for late in within_the_hour {
+    moves: List<(Int, Door?)> = [(tick_at(0, 13) + late, :blue), (tick_at(1, 8) + late, none)]
+    season = play_with_sign(1, moves, until: tick_at(2, 6))
+    tariq = departure_of(season, "Tariq")
+    expect tariq == undisturbed and tariq.stay.door == :blue and tariq.stay.has_had_water
+    expect calendar.label(tariq.tick) == "Day 2, 15:00" and guest_book.stars_for(tariq.stay) == 5
+    expect departure_of(season, "Captain Dray").stay.door == :red
+  }
+}
+
+test "in season 47 the sign saves Noor and Pilar from being shut in at the blue door" {
+  set_time_limit(3m)
+  alone = play_with_sign(47, [])
+  expect guest_book.total_stars(alone.register.departures) == 97
+  for late in within_the_hour {
+    season = play_with_sign(47, [(tick_at(1, 7) + late, :blue), (tick_at(2, 6) + late, none)])
+    for name in ["Noor, glassblower", "Pilar, beekeeper"] {
+      stay = departure_of(season, name).stay
+      expect stay.door == :green and guest_book.stars_for(stay) == 5
+      expect guest_book.stars_for(departure_of(alone, name).stay) == 1
+    }
+
+    expect guest_book.total_stars(season.register.departures) == 105
+  }
+}
+
+test "however often the sign is moved, the sand goes as it would have, and the season ends" {
+  set_time_limit(3m)
+  var rng = random.new(1)
+  for number in [2, 7] {
+    var signed = Season(number), unsigned = Season(number)
+    while not signed.is_over() {
+      if rng.below(20) == 0 { signed.hang_sign(Door.all.get(rng.below(4))) }
+      signed.advance()
+      unsigned.advance()
+      expect signed.tick < 10 * ticks_per_day
+      if signed.tick <= 7 * ticks_per_day { expect signed.sand == unsigned.sand }
+    }
+  }
 }
