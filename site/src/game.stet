@@ -9,6 +9,7 @@ import ./rules/calendar { ticks_per_second }
 import ./rules/fences { Fence, FenceId }
 import ./rules/finishes { highest_season }
 import ./rules/grid { Cell, Direction }
+import ./rules/grounds { Door }
 import ./rules/guest_book
 import ./rules/places { Place }
 import ./rules/season { Season }
@@ -35,6 +36,7 @@ fn asked_for_season() -> Int? {
 fn any_season() -> Int { 1 + Random.below(highest_season) }
 
 pub live season_number = @current.number
+pub live sign = @current.sign
 live departures = @current.register.departures
 live fences = @current.fences.all
 live tomorrows_wind = @current.tomorrow().toward
@@ -147,6 +149,24 @@ pub fn toggle_looking_ahead() { @is_looking_ahead = @has_tomorrow and not @is_lo
 // This does nothing if there's no room for the fence there.
 pub fn move_fence(id: FenceId, to: Fence) {
   if @phase != :over and to != @current.fences.all[id] { @current.move_fence(id, to) }
+}
+
+// Hangs the sign on this door, or takes it down if it's there already.
+pub fn toggle_sign(door: Door) {
+  hang_sign(if @sign == door { none } else { door })
+}
+
+pub fn move_sign_on() {
+  hang_sign(match @sign {
+    none => :blue
+    some(:blue) => :red
+    some(:red) => :green
+    some(:green) => none
+  })
+}
+
+fn hang_sign(door: Door?) {
+  if @is_under_way { @current.hang_sign(door) }
 }
 
 // Returns where the slab landed, or none if nothing was swept.

@@ -14,6 +14,7 @@ pub type Action =
   | turn
   | sweep
   | let_go
+  | move_sign
   | pause
   | hurry
   | look_ahead
@@ -33,6 +34,7 @@ pub live all: List<Command<Action>> = [
   Command { id: :turn, label: "Turn it", keys: "r" },
   Command { id: :sweep, label: "Sweep a slab", keys: "s" },
   Command { id: :let_go, label: "Let it go", keys: "escape" },
+  Command { id: :move_sign, label: "Move the sign on", keys: "d" },
   Command { id: :pause, label: "Pause or resume", keys: "p" },
   Command { id: :hurry, label: "Hurry", keys: "h" },
   Command { id: :look_ahead, label: "Show tomorrow's wind", keys: "t" },
@@ -53,6 +55,7 @@ fn applies(action: Action) -> Bool {
     :nudge(_) | :turn => hands.chosen is not none or @has_broom
     :let_go => hands.chosen is not none
     :sweep => @has_broom
+    :move_sign => game.is_under_way
     else => true
   }
 }
@@ -72,6 +75,7 @@ pub fn press(event: KeyEvent) {
     :turn if @has_broom => held_broom.turn()
     :turn => hands.turn_fence()
     :let_go => hands.cancel()
+    :move_sign => game.move_sign_on()
     :pause => game.play_or_pause()
     :hurry => game.toggle_hurry()
     :look_ahead => game.toggle_looking_ahead()

@@ -1,8 +1,9 @@
-// How each door, the well and the road are doing, and how much sweeping the innkeeper has left.
+// How each door, the well and the road are doing, where the sign hangs, and how much sweeping the
+// innkeeper has left.
 import icons { Icon }
 import ../game
 import ../rules/broom { full_strength }
-import ../rules/grounds { beds_per_door }
+import ../rules/grounds { Door, beds_per_door }
 import ../rules/places { Place }
 
 pub view Chores() {
@@ -17,6 +18,12 @@ pub view Chores() {
       <progress aria-label="Broom" value={@strength} max={full_strength}></progress>
       <output aria-live="off">{@strength.with_noun("slab", "slabs")}</output>
     </div>
+    <p id="sign-place" class="sr-only" aria-live="polite" aria-atomic="true">
+      match game.sign {
+        some(door) => "The sign is on the {door.label.lower_ascii()}."
+        none => "The sign is down."
+      }
+    </p>
   </section>
 }
 
@@ -24,7 +31,7 @@ view Chore(place: Place, is_tired: Bool) {
   live depth = place.depth(game.current.sand)
   live reading = place.reading(game.current.sand, game.current.fences)
 
-  <li>
+  <li class.door={place is :door(_)}>
     match place {
       :door(door) => <Icon name={icons.door_closed} class={door.name}/>
       :well => <Icon name={icons.droplet} class="water"/>
@@ -36,8 +43,10 @@ view Chore(place: Place, is_tired: Bool) {
         <small>
           "{beds_per_door - game.current.register.sleepers(door)} of {beds_per_door} beds free"
         </small>
+        if game.sign == door { <small class="sign">"Sign is here"</small> }
       }
     </span>
+    if place is :door(door) { <SignButton door={door}/> }
     <span class="cover {@reading.name}">
       <span>{@reading.word}</span>
       <small>"{@depth} deep"</small>
@@ -52,4 +61,16 @@ view Chore(place: Place, is_tired: Bool) {
       <Icon name={icons.brush_cleaning}/>
     </button>
   </li>
+}
+
+view SignButton(door: Door) {
+  <button
+    class="icon"
+    aria-label="Sign: {door.label}"
+    aria-pressed={game.sign == door}
+    data-tip="Hang “Next door, please” here, or take it down"
+    on.click={game.toggle_sign(door)}
+  >
+    <Icon name={icons.signpost}/>
+  </button>
 }
