@@ -1,7 +1,9 @@
 // The "Next door, please" sign, as a player works it.
-import test_tabs { BoundingBox, BrowserTab, css, open_blank_tab, wait }
+import test_tabs { BoundingBox, BrowserTab, TestColor, css, open_blank_tab, wait }
 import ./left_alone { SpareTime }
-import ./playing { Busy, clock, open_paused, open_season, point_at_cell }
+import ./playing {
+  Busy, clock, color_of_cell, open_paused, open_season, play_until_shut_in, point_at_cell,
+}
 
 with test_tabs, SpareTime = Busy {}
 
@@ -134,4 +136,71 @@ test "on a phone a tap hangs the sign, and no button moves from under the finger
       expect not tab.overflows_horizontally(css(".name", showing: door))
     }
   }
+}
+
+// The doors over which the map has the board, at its full brightness.
+fn painted(tab: BrowserTab) -> List<Text> {
+  yellow = TestColor { r: 255, g: 216, b: 61, a: 255 }
+  boards = [(doors[0], 17, 14), (doors[1], 28, 15), (doors[2], 39, 14)]
+  boards.filter(((_, column, row)) => color_of_cell(tab, column, row) == yellow).map(it => it.0)
+}
+
+test "the map shows the sign at its door alone, even at night" {
+  set_time_limit(3m)
+  tab = open_season(1)
+  tab.click("Open the inn")
+  tab.click("Hurry")
+  run_until(tab, "Night 1, 00:00")
+  tab.click("Pause")
+  expect painted(tab) == []
+  for door in doors {
+    tab.press("d")
+    expect painted(tab) == [door]
+  }
+}
+
+test "the sign shows over a door that's ten deep, and leaves the plea there in view" {
+  set_time_limit(3m)
+  tab = open_season(1)
+  play_until_shut_in(tab)
+  tab.click("Sign: Red door")
+  expect tab.texts(css(".cover small"))[1] == "10 deep" and painted(tab) == ["Red door"]
+  expect color_of_cell(tab, 30, 17) == TestColor { r: 194, g: 59, b: 50, a: 255 }
+}
+
+// Gives the doors that have the sign in the time-lapse. A screen reader has to be told the same.
+fn replayed(tab: BrowserTab, place: Int, time: Str) -> List<Text> {
+  tab.type("Time-lapse", "{place}")
+  expect tab.texts(css(".time-lapse span")) == [time]
+  told = tab.texts(css("#replayed li")).filter(row => row.ends_with(" deep, with the sign"))
+  shown = painted(tab)
+  expect told.map(row => Text(row.cut(':').0)) == shown
+  shown
+}
+
+test "in season 47 the sign wins eight stars, and the time-lapse shows when it hung"
+    with SpareTime = Busy { refusals: 0 } {
+  set_time_limit(10m)
+  tab = open_season(47)
+  tab.click("Open the inn")
+  tab.click("Hurry")
+  run_until(tab, "Day 2, 07:00")
+  tab.click("Sign: Blue door")
+  run_until(tab, "Day 3, 06:00")
+  tab.click("Sign: Blue door")
+  wait(78s)
+  while not tab.is_visible("New season") { wait(1s) }
+  expect tab.texts(css("hgroup p")) == ["Season 47: 105 stars of 165"]
+  expect tab.texts(css(".measures dd"))[..2] == ["97", "+8"]
+  for name in ["Noor, glassblower", "Pilar, beekeeper"] {
+    entry = css(".book li", showing: name)
+    expect tab.has_text(entry, "★★★★★") and tab.has_text(entry, "Left alone: ★☆☆☆☆")
+  }
+
+  // It's too late for D, and the inn left alone never had the sign.
+  tab.press("d")
+  expect replayed(tab, 28, "Day 1, 20:00") == [] and replayed(tab, 124, "Day 3, 20:00") == []
+  expect replayed(tab, 76, "Day 2, 20:00") == ["Blue door"]
+  tab.click("Left alone")
+  expect replayed(tab, 76, "Day 2, 20:00") == []
 }

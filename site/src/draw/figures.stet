@@ -1,12 +1,13 @@
-// The things that move about on the sand: fences and guests.
+// The things that move about on the sand: fences, guests and the sign.
 import browser
 import math { pi, tau }
 import ../rules/fences { Fence, fence_height }
 import ../rules/grid { Point, cell_near, center_of, point }
+import ../rules/grounds { Door }
 import ../rules/guest { Guest, pace, patience }
 import ../rules/news { Plea }
 import ./inn
-import ./pen { Pen, disc, line, oval, polygon, shadow }
+import ./pen { Pen, box, disc, line, oval, polygon, shadow }
 
 const slat_count = 21
 const dark_wood = "#4b3226"
@@ -67,6 +68,17 @@ fn write(pen: Pen, color: Str, at: Point, text: Str) {
   pen.fill_style = color
   pen.fill_text(text, 0, 1)
   pen.restore()
+}
+
+// The board is on a post over its door, high enough to clear the deepest drift and a guest's plea.
+pub fn draw_sign(pen: Pen, door: Door) {
+  foot = inn.threshold(door)
+  middle = foot - point(0.0, 5.0)
+  line(pen, dark_wood, 0.36, [middle, foot - point(0.0, 2.1)])
+  box(pen, dark_wood, middle.x - 2.9, middle.y - 1.25, 5.8, 2.5)
+  box(pen, "#ffd83d", middle.x - 2.7, middle.y - 1.05, 5.4, 2.1)
+  write(pen, dark_wood, middle - point(0.0, 0.46), "Next door,")
+  write(pen, dark_wood, middle + point(0.0, 0.42), "please")
 }
 
 const robes = ["#2c4f9e", "#a32a4c", "#1f7a66", "#6a3f9c", "#27303f", "#b8431f", "#12708f"]

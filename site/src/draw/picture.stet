@@ -54,6 +54,7 @@ pub fn Picture.draw(edit self, scene: Scene, seconds: F64) {
   @draw_standing_things(scene)
   @dust.draw(@pen, scene.air, scene.strength)
   daylight.draw(@pen, scene.hour, scene.beds_taken)
+  if scene.sign is some(door) { figures.draw_sign(@pen, door) }
   if scene.broom is some(at) { broom.draw(@pen, at, scene.thrown_to, @age) }
   for (guest, plea) in scene.pleas {
     figures.draw_plea(@pen, guest, plea, figures.position(guest, scene.since_tick))

@@ -16,6 +16,7 @@ pub data Scene {
   hour: F64,
   fences: List<Fence>,
   beds_taken: List<Door>,
+  sign: Door?,
   walkers: List<Guest> = [],
   pleas: List<(Guest, Plea)> = [],
   // The share of a tick that has gone by since the last one.
@@ -42,6 +43,7 @@ pub fn Scene.of(season: Season, since_tick: F64) -> Scene {
     hour: calendar.hour_of(season.tick),
     fences: season.fences.all,
     beds_taken: season.register.beds_taken(),
+    sign: season.sign,
     walkers: season.register.guests.filter(guest => guest.is_outside()),
     pleas: season.register.stuck().map(guest => (guest, plea_of(guest, season))),
     since_tick,

@@ -48,7 +48,10 @@ pub view Board() {
 // What a picture of the time-lapse shows, besides its fences.
 view Replayed(scene: Scene) {
   for index, place in places.all key index {
-    <li>"{place.label()}: {scene.depths[place.spot_among(scene.depths)]} deep"</li>
+    <li>
+      "{place.label()}: {scene.depths[place.spot_among(scene.depths)]} deep"
+      if place is :door(door) and scene.sign == door { ", with the sign" }
+    </li>
   }
   <li>"Guests: {scene.walkers.size} outside, {scene.beds_taken.size} in bed"</li>
 }

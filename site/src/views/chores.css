@@ -22,7 +22,7 @@ small { color: var(--faint); font-size: 0.75rem; font-variant-numeric: tabular-n
 output { color: var(--faint); text-align: end; font-variant-numeric: tabular-nums }
 
 /* On the narrowest phones, a door's words need more of the row. */
-@media (max-width: 24rem) {
+@media (max-width: 22rem) {
   li { gap: 0.2rem }
   .cover { width: 3.5rem }
 }

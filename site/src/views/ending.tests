@@ -115,7 +115,8 @@ const window_sizes = [(1280, 800), (1280, 640), (1920, 1080), (800, 1200), (390,
 
 const controls_in_play: List<Text> = [
   "Sweep: Blue door", "Sweep: Red door", "Sweep: Green door", "Sweep: Well", "Sweep: Road",
-  "Sign: Blue door", "Sign: Red door", "Sign: Green door", "Tomorrow's wind", "Pause", "Hurry", "Restart the season",
+  "Sign: Blue door", "Sign: Red door", "Sign: Green door", "Tomorrow's wind", "Pause", "Hurry",
+  "Restart the season",
 ]
 
 test "no press that was meant for the season can lose its ending, in any size of window" {
