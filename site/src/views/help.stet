@@ -24,6 +24,15 @@ pub view Help(on.close) {
           for grievance in Grievance.all { <li>"{grievance.label} {cost_of(grievance)}"</li> }
         </ul>
         <p>"Anyone who gets a bed gives at least one."</p>
+        <h3>"The sign"</h3>
+        <p>
+          "Hang “Next door, please” on a door, and arriving guests make for the others, even if they're already walking up. "
+          "They only take that door if they can't reach a free bed elsewhere. Guests who already have a bed take no notice."
+        </p>
+        <p>
+          "The signpost button in a door's row hangs it there or takes it down, and D moves it on to the next door. "
+          "It costs nothing, and stays up until you move it."
+        </p>
         <AgainstLeftAlone/>
         <h3>"Sweeping by the keys"</h3>
         <p>

@@ -37,3 +37,14 @@ test "the help explains the inn left alone, the titles and the seasons kept" {
     expect tab.has_text(css("dialog"), words)
   }
 }
+
+test "the help explains the sign, and lists its key" {
+  set_time_limit(2m)
+  tab = open_season(1)
+  tab.click("How to play")
+  for words in ["“Next door, please”", "can't reach a free bed elsewhere", "D moves it on"] {
+    expect tab.has_text(css("dialog"), words)
+  }
+
+  expect tab.is_visible("Move the sign on")
+}
