@@ -154,6 +154,10 @@ pub spec fn is_fair_turn(
     and (not now.stay.has_turned_back
       or was.stay.has_turned_back
       or is_shut_out(was.at, terrain, free_doors))
+    // Wherever the sign hangs, nobody is kept waiting outside a bed that they could reach.
+    and (was.stage != :arriving
+      or now.stay.ticks_waited == was.stay.ticks_waited
+      or is_shut_out(was.at, terrain, free_doors))
 }
 
 // There's no route to a free bed from here. At the road's end, there's none from along the edge
