@@ -2,7 +2,8 @@
 
 A game for the browser, drawn on a 2D canvas. You keep a desert inn for seven days, which take about
 six minutes. Dunes march in from wherever the wind blows, and 33 guests come for a door, a bed and
-water. You have four fences and a small broom. The season ends with a time-lapse and the guest book.
+water. You have four fences, a small broom and a sign. The season ends with a time-lapse and the guest
+book.
 
 It's written in Stet, whose pages are experimental. It has only been tried in Chromium.
 
@@ -52,16 +53,15 @@ doors, from their next step. Guests who are in bed, fetching water or leaving ta
 - **A door's button** hangs it there, or takes it down if it's there already. **D** moves it from down
   to blue, red, green and down again. Both work from "Open the inn" until the ending, paused or not, and
   leave a chosen fence or a held broom as it was.
-- It costs nothing, and stays until you move it. Every season starts with it down, as does a restart,
-  and the inn left alone never hangs it.
+- It costs nothing, and stays until you move it. Every season starts with it down, as does a restart.
 - The map shows it at its door, at night and above any sand, and so does the time-lapse. The door's row
   says that it's there, and a screen reader hears where it has gone.
 
 ### Against the inn left alone
 
-*Left alone* is the same season played to its end with the fences where they start and no sweeping.
-Your *margin* is your guests' stars less the stars that those same guests gave left alone, written as
-"+27", "−3" or "level". It's worked out in the background, and a figure that isn't ready is left out.
+*Left alone* is the same season played to its end with the fences where they start, no sweeping and no
+sign. Your *margin* is your guests' stars less the stars that those same guests gave left alone, written
+as "+27", "−3" or "level". It's worked out in the background, and a figure that isn't ready is left out.
 
 - **The welcome** gives the stars left alone, and your best in these winds if you've finished them.
 - **The guest book** shows what each guest gave left alone, and whether they turned back there. Its
@@ -89,11 +89,17 @@ Your *margin* is your guests' stars less the stars that those same guests gave l
   more than 2 slabs above one beside it, or 3 above one at its corner. No sand is inside a building.
 - **Each step that a guest takes is the first of an easiest passable route** to what they want next,
   out of all the routes there are. That's a door with a free bed, then the well, and then any paving
-  at the map's edge. Only if there's no route to that paving do they make for a way round, which is any
-  cell of the west or east edge that's up to 12 from that edge's road's end. A step costs 3 on paving or
-  5 off it, and 2 more for each slab, and a diagonal one costs 1.4 times that.
+  at the map's edge. The sign's door only counts if there's no route to another with a free bed.
+  Only if there's no route to that paving do they make for a way round, which is any cell of the west
+  or east edge that's up to 12 from that edge's road's end. A step costs 3 on paving or 5 off it, and 2
+  more for each slab, and a diagonal one costs 1.4 times that.
 - **A guest only turns back when there's no route** to any door that has a free bed. They only go
   without water when there's none to the well. The guest book gets each stay as it was.
+- **There's one sign, on one door at most.** A season starts with it down, and it stays where it's hung.
+  Moving it changes nothing else in the season. It blocks no cell, and nobody gets up before their time.
+- **Nobody goes to bed under the sign while they have a route to a free bed behind another door,** and
+  nobody who's arriving waits or turns back while they have a route to any free bed, even under the sign.
+  It doesn't change what any other guest makes for.
 - **A guest who's leaving only waits, or is taken off the map, when they have no way to walk off it,**
   by the paving or by a way round. That's as of each time that they look for one.
 - **A plea names a door exactly when its guest is shut in there,** which is when they're on the step
@@ -117,9 +123,9 @@ Your *margin* is your guests' stars less the stars that those same guests gave l
 - **Each of the 33 guests is always expected, here or in the book, exactly once.** The season ends
   exactly when its seven days are up and the book has 33 entries.
 - A guest gives no stars exactly when they turned back, and five exactly when they had no grievance.
-- **The inn left alone is played from its season's number, with no fence moved and nothing swept,**
-  until each of the 33 guests has signed its book once. That its pictures are of that season, and that
-  the page never shows another season's figures, is only tested.
+- **The inn left alone is played from its season's number, with no fence moved, nothing swept and no
+  sign hung,** until each of the 33 guests has signed its book once. That its pictures are of that
+  season, and that the page never shows another season's figures, is only tested.
 - **The margin is the sum, over the entries in the book, of each guest's stars less that same guest's
   left alone.** The title and "Seasons kept" go by the difference of the two totals, and that this is
   the same for a full book is only tested.
@@ -132,7 +138,7 @@ Your *margin* is your guests' stars less the stars that those same guests gave l
   the lower number. The table that draws them is only tested.
 
 The rules about guests are proved of every tick of a season, on its own sand, the player's fences and
-the beds as each guest finds them. rules/conduct.stet states them.
+sign, and the beds as each guest finds them. rules/conduct.stet states them.
 
 The proofs stop at the rules, and say nothing of what the page asks for or shows. They take the map as
 given, so where the buildings, doorsteps, paving and road's ends are is only tested. They're about
@@ -150,6 +156,8 @@ calls that finish, and that a route search and a season do finish is only tested
   fences win over 70%. `stet test` plays those and every fifth season, and the script plays all 100.
 - The guests' timetable, how fast they walk, how long they wait, their grievances and their remarks.
   That the score is the sum of their stars.
+- If the sign is never hung, seasons 1, 7, 47 and 92 go step for step as they did before there was one.
+  However it's moved, the sand goes as it would have.
 - Road reads Fenced exactly when the fences alone leave no route along it from end to end, whatever
   the sand. The paths to the doors and the well don't count as road.
 - A worse season leaves the best score in place, and a better one replaces it.
@@ -173,6 +181,9 @@ calls that finish, and that a route search and a season do finish is only tested
   pleading until the clock runs, though they stop naming their door at once.
 - If there's no way in from the road's end, a guest enters up to 12 cells along that edge. If there's
   none that near, they wait at the road's end, and keep looking.
+- The sign doesn't change where a guest enters, since a way to its door still counts as a way in. Its
+  board stands on a post over the door, to clear the drifts and the pleas. The time-lapse has a picture
+  every half hour, so a sign that hung for less may not be in it.
 - Guests mind an hour of waiting, eight steps in that are sandy or off the road, and two hours of
   their door being buried while they sleep. So going without water always costs a star for the wait too.
 - A fence can't stand on a building, a doorstep or another fence, or cross one. It can block the road.

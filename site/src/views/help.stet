@@ -49,7 +49,7 @@ pub view Help(on.close) {
 view AgainstLeftAlone() {
   <h3>"The inn left alone"</h3>
   <p>
-    "Left alone is the same season with the fences where they start, and no sweeping. "
+    "Left alone is the same season with the fences where they start, no sweeping and no sign. "
     "Your margin is your guests' stars less those that the same guests gave there. "
     "The guest book shows it for each guest, and its heading for all who have signed."
   </p>
