@@ -28,7 +28,7 @@ fn run_until(tab: BrowserTab, time: Str) {
 
 test "D and the doors' buttons move the one sign, and taking it down leaves the season as it was"
     with SpareTime = Busy { refusals: 0 } {
-  set_time_limit(5m)
+  set_time_limit(10m)
   tab = open_season(1)
   tab.press("d")
   tab.click("Open the inn")

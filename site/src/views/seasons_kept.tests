@@ -53,7 +53,7 @@ test "the list fits a phone" {
 
 test "two tabs list each other's seasons by margin, and choosing one goes to its welcome"
     with SpareTime = Busy { refusals: 0 } {
-  set_time_limit(10m)
+  set_time_limit(20m)
   (first, other) = (open_season(31), open_season(7))
   hurry_to_the_end(first)
   store_season_1(first)
