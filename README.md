@@ -47,9 +47,10 @@ so that a late press on the broom can't wipe the guest book. "Seasons kept" is o
 You have one sign, "Next door, please". While it hangs on a door, arriving guests make for the other
 doors, from their next step. Guests who are in bed, fetching water or leaving take no notice of it.
 
-- **It never shuts a guest out.** One who has no route to a free bed behind another door takes the
+- **It doesn't lock its door.** A guest who has no route to a free bed behind another door takes the
   sign's door after all, without waiting. The ticket doesn't say so, but the brief has guests turn
-  back only when there's no route, and that outranks it.
+  back only when there's no route, and that outranks it. One who's sent next door can still end up
+  turning back, if every bed is taken or cut off while they walk.
 - **A door's button** hangs it there, or takes it down if it's there already. **D** moves it from down
   to blue, red, green and down again. Both work from "Open the inn" until the ending, paused or not, and
   leave a chosen fence or a held broom as it was.
@@ -87,21 +88,19 @@ as "+27", "−3" or "level". It's worked out in the background, and a figure tha
   cell, and only comes in on the side that the wind does. Sweeping leaves the total as it was.
 - **No slope is ever too steep.** After every slab that moves, by wind or by broom, no open cell is
   more than 2 slabs above one beside it, or 3 above one at its corner. No sand is inside a building.
-- **Each step that a guest takes is the first of an easiest passable route** to what they want next,
-  out of all the routes there are. That's a door with a free bed, then the well, and then any paving
-  at the map's edge. The sign's door only counts if there's no route to another with a free bed.
-  Only if there's no route to that paving do they make for a way round, which is any cell of the west
-  or east edge that's up to 12 from that edge's road's end. A step costs 3 on paving or 5 off it, and 2
-  more for each slab, and a diagonal one costs 1.4 times that.
+- **Each step that a guest takes is the first of an easiest passable route** to what they want next.
+  That's a door with a free bed, then the well, and then the paving at either end of the road. A step
+  costs 3 on paving or 5 off it, and 2 more for each slab. A diagonal one costs 1.4 times that.
 - **A guest only turns back when there's no route** to any door that has a free bed. They only go
   without water when there's none to the well. The guest book gets each stay as it was.
 - **There's one sign, on one door at most.** A season starts with it down, and it stays where it's hung.
-  Moving it changes nothing else in the season. It blocks no cell, and nobody gets up before their time.
-- **Nobody goes to bed under the sign while they have a route to a free bed behind another door,** and
-  nobody who's arriving waits or turns back while they have a route to any free bed, even under the sign.
-  It doesn't change what any other guest makes for.
-- **A guest who's leaving only waits, or is taken off the map, when they have no way to walk off it,**
-  by the paving or by a way round. That's as of each time that they look for one.
+  Hanging it or taking it down moves no sand and no guest. It blocks no cell, and wakes nobody early.
+- **An arriving guest only makes for the sign's door, or goes to bed there, when they have no route to
+  a free bed behind another.** They never wait or turn back while they have a route to any free bed,
+  even one under the sign. Guests who are fetching water or leaving ignore it.
+- **A guest who's leaving only waits, or is taken off the map, when they have no way to walk off it.**
+  If they can't reach the paving at either end of the road, they make for any cell of the west or east
+  edge that's within 12 of the road's end.
 - **A plea names a door exactly when its guest is shut in there,** which is when they're on the step
   of the door that they slept behind and can take no step at all. Their stay records being shut in
   exactly when they gave up on water like that. The plea's words, whose plea is shown and what they
@@ -110,9 +109,8 @@ as "+27", "−3" or "level". It's worked out in the background, and a figure tha
   Nothing else stops a step but the map's edge, or cutting diagonally past such a cell. The cell that
   a guest is already in doesn't count, so they can step out from under a fence, or go in at a door
   that was buried as they reached it.
-- **A guest enters at the nearest cell that has a way in,** up to 12 along the edge from the road's
-  end. If none has, they start from the road's end, and while they're there they never turn back if
-  one has opened. Which end they come by is only tested.
+- **A guest enters at the nearest cell that has a route to a free bed,** up to 12 along the edge from
+  the road's end. If none has, they wait at the road's end, and don't turn back while one has opened.
 - **The fences always stand where they may.** Each is a line of nine posts, or seven on a slant. All
   of them are on the map, and none is on a building, a doorstep or another fence's post, and no two
   fences cross. A move is refused only if it would break that, and then nothing moves.
@@ -122,7 +120,8 @@ as "+27", "−3" or "level". It's worked out in the background, and a figure tha
 - **No door ever has more than two sleepers, and nobody arrives to find the inn full.**
 - **Each of the 33 guests is always expected, here or in the book, exactly once.** The season ends
   exactly when its seven days are up and the book has 33 entries.
-- A guest gives no stars exactly when they turned back, and five exactly when they had no grievance.
+- **A guest gives no stars exactly when they turned back, and five exactly when they had no grievance.**
+  What counts as a grievance, and how many stars each costs, is only tested.
 - **The inn left alone is played from its season's number, with no fence moved, nothing swept and no
   sign hung,** until each of the 33 guests has signed its book once. That its pictures are of that
   season, and that the page never shows another season's figures, is only tested.
@@ -130,15 +129,17 @@ as "+27", "−3" or "level". It's worked out in the background, and a figure tha
   left alone.** The title and "Seasons kept" go by the difference of the two totals, and that this is
   the same for a full book is only tested.
 - **Each title is given exactly for its share,** with no rounding. More stars never earn a worse one,
-  level earns only the shovel unless it's 165, and 165 always earns the jewel.
-- **A season's best is the highest of the scores that were read for that season,** and two results only
-  share a place in storage if they have the same season and stars. So no save can replace another
-  score. That finishing saves one, and that they're all read back, is only tested.
+  and all 165 always earn the jewel. With fewer, matching the inn left alone earns only the shovel.
+- **A season's best is the highest of the scores that were read for that season.** Each score of each
+  season has its own place in storage. That finishing saves it there, and so never replaces another
+  score, and that they're all read back, is only tested.
 - **Ranking the seasons kept drops and repeats none,** and puts the largest margin first, with ties by
-  the lower number. The table that draws them is only tested.
+  the lower number. Those with no margin yet come last. The table that draws them is only tested.
 
 The rules about guests are proved of every tick of a season, on its own sand, the player's fences and
-sign, and the beds as each guest finds them. rules/conduct.stet states them.
+sign, and the beds as each guest finds them. rules/conduct.stet states them. They hold each time that
+a guest looks for a route, so they don't promise that a route stays open or that a guest gets to its
+end. How often guests look, when they come and get up, and which end they come by are only tested.
 
 The proofs stop at the rules, and say nothing of what the page asks for or shows. They take the map as
 given, so where the buildings, doorsteps, paving and road's ends are is only tested. They're about
