@@ -100,6 +100,15 @@ test "a season goes step for step as it did before there was a sign" {
     == [369829389, 166509416, 403599737, 845326316]
 }
 
+test "a season with a fence moved, the sign hung and sand swept goes step for step as recorded" {
+  set_time_limit(3m)
+  var season = after(Season(6), 500)
+  expect season.move_fence(2, Fence { middle: at(30, 27), along: :east })
+  season.hang_sign(:green)
+  for _ in 0..5 { season.sweep(Door.red.step, season.air.toward) }
+  expect checksum(season) == 397919237
+}
+
 // Each move is a tick, and the door that the sign is then hung on.
 fn play_with_sign(number: Int, moves: [(Int, Door?)], until: Int = 9 * ticks_per_day) -> Season {
   var season = Season(number)
