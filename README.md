@@ -10,6 +10,7 @@ It's written in Stet, whose pages are experimental. It has only been tried in Ch
     stet run --watch    # serves it at http://127.0.0.1:8080
     stet prove          # proves the claims
     stet test           # runs the tests, which need Node 22.15 or later, and Chromium
+    stet test --scripts # also runs those in test/, which need Python 3
     stet release        # writes the site to site/dist
 
 After a change to the rules, also run `slow/balance.sh`, which checks the figures below for the game's
@@ -167,6 +168,8 @@ calls that finish, and that a route search and a season do finish is only tested
 - Working out the inn left alone leaves the player's season as the rules alone would play it, and
   doesn't hold up "Open the inn". It runs in a worker. Timed by hand, it took three seconds with no
   stall of the page, and a list of all 9,999 seasons opened in under a tenth of a second.
+- If the browser's graphics are reset, the whole map is back within two seconds of the canvas, and the
+  season is undisturbed. test/graphics_reset.py crashes Chromium's graphics process on each screen.
 - All of the page. Its tests drag, sweep and play a whole season in Chromium, and compare the figures
   and some of the canvas's pixels with the rules' own answers. They also check that a sweep by the keys
   matches a pointer's, and when the browser asks before a reload. Their browser always says yes, so

@@ -7,7 +7,6 @@ import ./pen { Pen, box, line, oval }
 
 pub fn paint(width: Int, height: Int) -> Pen {
   layer = pen.new_layer(width, height)
-  pen.measure_in_cells(layer)
   var rng = random.new(7)
   box(layer, "#e4d6bf", 0.0, 0.0, F64(columns), F64(rows))
   mottle(layer, edit rng)

@@ -13,7 +13,9 @@ pub fn new_layer(width: Int, height: Int) -> Pen {
   canvas = document.create_element("canvas")
   canvas.width = width
   canvas.height = height
-  canvas.get_context("2d") else panic("this browser can't draw on a canvas")
+  layer = canvas.get_context("2d") else panic("this browser can't draw on a canvas")
+  measure_in_cells(layer)
+  layer
 }
 
 pub fn measure_in_cells(pen: Pen) {
@@ -22,6 +24,9 @@ pub fn measure_in_cells(pen: Pen) {
   pen.line_cap = :round
   pen.line_join = :round
 }
+
+// When the browser's graphics are reset, a canvas loses its paint, and what `measure_in_cells` set.
+pub fn is_wiped(pen: Pen) -> Bool { pen.line_cap != :round }
 
 pub fn cover_with(pen: Pen, layer: Pen) {
   pen.draw_image(layer.canvas, 0, 0, grid.columns, grid.rows)

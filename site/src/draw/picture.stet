@@ -43,6 +43,12 @@ pub fn Picture.new(canvas_pen: Pen, is_calm: Bool) -> Picture {
 
 // `seconds` is the time since the last frame.
 pub fn Picture.draw(edit self, scene: Scene, seconds: F64) {
+  if [@pen, @ground, @dunes, @shelter].any(pen.is_wiped) {
+    // Nothing can be painted until the browser has given the canvas back.
+    if @pen.is_context_lost() catch _ { false } { return }
+    self = Picture(@pen, @is_calm)
+  }
+
   @since_relief += seconds
   if @since_relief >= seconds_between_reliefs { @paint_dunes(scene) }
   if not @is_calm {
