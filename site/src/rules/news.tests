@@ -26,6 +26,21 @@ test "a guest who is shut out says so by name" {
     == News { text: "Tariq, tax collector: “I can't get to a free bed!”", is_urgent: true }
 }
 
+test "a plea stops when a fence opens the way, and returns when it's shut, with the clock stopped" {
+  var season = Season(1)
+  while season.register.guests.is_empty() { season.advance() }
+  shut = Fence { middle: at(3, 28), along: :south_east }
+  expect season.move_fence(1, shut)
+  expect season.move_fence(2, Fence { middle: at(3, 35), along: :south_west })
+  for _ in 0..10 { season.advance() }
+  plea = news_of(season) else panic("nobody is stuck")
+
+  expect season.move_fence(1, Fence { ..shut, middle: at(19, 35) })
+  expect news_of(season) is none and pleading_guest(season) is none
+  expect season.move_fence(1, shut)
+  expect news_of(season) == plea
+}
+
 test "a buried door is news while someone sleeps behind it" {
   var season = Season(7)
   while news_of(season)?.is_urgent != true { season.advance() }
@@ -82,4 +97,18 @@ test "fences can shut a guest in too, and the plea follows them at once" {
   expect season.move_fence(1, Fence { middle: at(37, 22), along: :south_west })
   expect plea_of(guest, season).words() == "I can't get out of the green door!"
   expect plea_of(Guest { ..guest, stay: Stay { door: :red } }, season) == :roads_end
+}
+
+// Does what one press of the door's sweep button does.
+fn sweep_step(edit season: Season, door: Door) {
+  for _ in 0..5 { season.sweep(door.step, season.air.toward) }
+}
+
+test "Wren, who's dug out but still can't reach the well, goes on pleading for that" {
+  set_time_limit(2m)
+  var season = Season(2)
+  while season.tick < 1940 { season.advance() }
+  expect news_of(season)?.text == "Wren, bird counter: “I can't get out of the blue door!”"
+  sweep_step(edit season, :blue)
+  expect news_of(season)?.text == "Wren, bird counter: “I can't get to the well!”"
 }

@@ -1,15 +1,15 @@
 import test_tabs { BoundingBox, BrowserTab, TestColor, css, wait }
 import ../left_alone { SpareTime }
 import ../playing {
-  Busy, color_of_cell, open_season, pixel_of, play_until, play_until_shut_in, season_after,
+  Busy, clock, color_of_cell, open_season, pixel_of, play_until, play_until_shut_in, season_after,
 }
 import ../rules/grid { Cell, Direction, column_of, neighbor, row_of }
 
 with test_tabs, SpareTime = Busy {}
 
 // With less motion, no streak of dust can cross the pixel that's being read.
-fn open_calm() -> BrowserTab {
-  tab = open_season(1)
+fn open_calm(number: Int = 1) -> BrowserTab {
+  tab = open_season(number)
   tab.set_reduced_motion(true)
   tab.reload()
   tab.set_frame_rate(4)
@@ -68,6 +68,44 @@ test "a guest who is shut in names their door, and shows it in place of a drop o
   play_until_shut_in(tab)
   expect tab.texts(css(".notices .urgent")) == ["Sister Oda: “I can't get out of the red door!”"]
   expect color_of_cell(tab, 30, 17) == TestColor { r: 194, g: 59, b: 50, a: 255 }
+}
+
+// A plea is a pale disc, three cells above its guest.
+fn shows_plea(tab: BrowserTab, column: Int, row: Int) -> Bool {
+  wait(500ms)
+  (x, y) = pixel_of(tab, column, row - 3)
+  tab.color_at(css("canvas"), x + 10.0, y) == TestColor { r: 255, g: 250, b: 240, a: 255 }
+}
+
+test "Mei stops pleading as soon as she's dug out, though the clock is stopped" {
+  set_time_limit(3m)
+  tab = open_calm(number: 6)
+  play_until(tab, 50)
+  expect clock(tab) == "Day 2, 07:00" and shows_plea(tab, 30, 20)
+  expect tab.texts(css(".notices .urgent"))
+    == ["Mei, astronomer: “I can't get out of the red door!”"]
+  expect tab.texts(css(".cover small"))[1] == "5 deep"
+
+  tab.click("Sweep: Red door")
+  expect tab.texts(css(".cover small"))[1] == "2 deep"
+  expect tab.texts(css(".notices p")) == ["Paused. You can still move fences."]
+  expect not shows_plea(tab, 30, 20)
+}
+
+test "once Zahra is dug out, the notice and the broom go to Osei" {
+  set_time_limit(5m)
+  tab = open_calm()
+  play_until(tab, 145)
+  expect clock(tab) == "Day 4, 06:00"
+  expect tab.texts(css(".notices .urgent"))
+    == ["Zahra, rug dealer: “I can't get out of the green door!”"]
+
+  for _ in 0..2 { tab.click("Sweep: Green door") }
+  expect tab.texts(css(".notices .urgent"))
+    == ["Osei, piano tuner: “I can't get out of the blue door!”"]
+  expect shows_plea(tab, 19, 19) and not shows_plea(tab, 41, 19)
+  tab.press("b")
+  expect tab.has_text(css("#broom-place"), "Broom: column 19, row 19,")
 }
 
 // Says whether there's wood at each of 21 points, down a line that's `west` of the first fence.
