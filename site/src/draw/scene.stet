@@ -5,7 +5,7 @@ import ../rules/fences { Fence, FenceId }
 import ../rules/grid { Direction, Point }
 import ../rules/grounds { Door }
 import ../rules/guest { Guest }
-import ../rules/news { Plea, plea_of }
+import ../rules/news { Plea, plea_of, should_plead }
 import ../rules/season { Season }
 import ../rules/weather { Strength }
 
@@ -36,6 +36,10 @@ pub data Scene {
 }
 
 pub fn Scene.of(season: Season, since_tick: F64) -> Scene {
+  // The map and the time-lapse have a plea for just those guests who should plead.
+  claim result.pleas.map(it => it.0)
+    == season.register.guests.filter(guest => should_plead(guest, season))
+
   Scene {
     depths: season.sand.depths,
     air: season.air,

@@ -170,6 +170,16 @@ pub spec fn is_shut_out(at: Cell, terrain: Terrain, free_doors: [Door]) -> Bool 
   }
 }
 
+// Nothing that would do for this guest can be reached from where they stand.
+pub spec fn has_no_way(guest: Guest, terrain: Terrain, free_doors: [Door]) -> Bool {
+  match guest.stage {
+    :arriving => is_shut_out(guest.at, terrain, free_doors)
+    :fetching_water => is_cut_off(terrain, guest.at, [grounds.well_step])
+    :leaving => is_stranded(guest.at, terrain)
+    :asleep(_) | :gone => false
+  }
+}
+
 // They're on the step of the door that they slept behind, and can take no step at all.
 pub spec fn is_shut_in(guest: Guest, door: Door, terrain: Terrain) -> Bool {
   guest.stay.door == some(door)

@@ -1,6 +1,6 @@
 // The one thing that the player most needs to hear just now.
 import ./calendar { day_count, is_night }
-import ./conduct { is_shut_in }
+import ./conduct { doors_with_room, has_no_way, is_shut_in }
 import ./going { cover_of, terrain_of }
 import ./grounds { Door }
 import ./guest { Guest }
@@ -11,6 +11,12 @@ pub data News { text: Text, is_urgent: Bool }
 
 // What a guest who has no way to go is asking for.
 pub type Plea = free_bed | well | roads_end | out_of(Door)
+
+// A guest pleads while they're waiting and have no way, on the sand and fences as they stand.
+pub spec fn should_plead(guest: Guest, season: Season) -> Bool {
+  terrain = terrain_of(season.sand, season.fences.posts())
+  guest.ticks_stuck > 0 and has_no_way(guest, terrain, doors_with_room(season.register.guests))
+}
 
 pub fn plea_of(guest: Guest, season: Season) -> Plea {
   // A plea names a door exactly when its guest is shut in there.
@@ -39,6 +45,11 @@ fn Plea.words(self) -> Text {
 
 // Of the guests who are stuck, the one whose plea is the news.
 pub fn pleading_guest(season: Season) -> Guest? {
+  claim match result {
+    some(guest) => season.register.guests.has(guest) and should_plead(guest, season)
+    none => every guest in season.register.guests { not should_plead(guest, season) }
+  }
+
   season.register.stuck().max_by(guest => (guest.stage == :arriving, guest.ticks_stuck))
 }
 
