@@ -102,6 +102,9 @@ as "+27", "−3" or "level". It's worked out in the background, and a figure tha
 - **A guest who's leaving only waits, or is taken off the map, when they have no way to walk off it.**
   If they can't reach the paving at either end of the road, they make for any cell of the west or east
   edge that's within 12 of the road's end.
+- **A guest pleads exactly while they're waiting and have no way to what they want,** on the sand and
+  fences as they stand, paused or not. Coming in along the edge counts as a way, and so does going round
+  to leave. That the notice, the map and B show those pleas, and follow them at once, is only tested.
 - **A plea names a door exactly when its guest is shut in there,** which is when they're on the step
   of the door that they slept behind and can take no step at all. Their stay records being shut in
   exactly when they gave up on water like that. The plea's words, whose plea is shown and what they
@@ -181,8 +184,8 @@ calls that finish, and that a route search and a season do finish is only tested
 - Guests are due between nine and four, but are held up on the road while every bed is spoken for.
   They go to a door, and to the well in the morning. One who has no route waits three hours, which is
   six seconds. Then they turn back, or leave without water. One who can't even leave is taken off the
-  map. A waiting guest looks again every third tick, so one who's dug out during a pause goes on
-  pleading until the clock runs, though they stop naming their door at once.
+  map. A waiting guest looks again every third tick. One who's cut off while walking, or in a pause,
+  starts to plead when they next look.
 - If there's no way in from the road's end, a guest enters up to 12 cells along that edge. If there's
   none that near, they wait at the road's end, and keep looking.
 - The sign doesn't change where a guest enters, since a way to its door still counts as a way in. Its

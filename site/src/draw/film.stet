@@ -10,7 +10,7 @@ pub data Frame { tick: Int, scene: Scene }
 
 pub fn record(edit frames: List<Frame>, season: Season) {
   if season.tick % ticks_between_frames == 0 or season.is_over() {
-    frames.push(Frame { tick: season.tick, scene: Scene.of(season, 0.0).for_replay() })
+    frames.push(Frame { tick: season.tick, scene: Scene.of(season).for_replay() })
   }
 }
 

@@ -5,7 +5,7 @@ import ../rules/fences { Fence, FenceId }
 import ../rules/grid { Direction, Point }
 import ../rules/grounds { Door }
 import ../rules/guest { Guest }
-import ../rules/news { Plea, plea_of, should_plead }
+import ../rules/news { Plea, plea_of, pleading_guests, should_plead }
 import ../rules/season { Season }
 import ../rules/weather { Strength }
 
@@ -35,7 +35,7 @@ pub data Scene {
   lag: F64 = 0.4,
 }
 
-pub fn Scene.of(season: Season, since_tick: F64) -> Scene {
+pub fn Scene.of(season: Season) -> Scene {
   // The map and the time-lapse have a plea for just those guests who should plead.
   claim result.pleas.map(it => it.0)
     == season.register.guests.filter(guest => should_plead(guest, season))
@@ -49,8 +49,7 @@ pub fn Scene.of(season: Season, since_tick: F64) -> Scene {
     beds_taken: season.register.beds_taken(),
     sign: season.sign,
     walkers: season.register.guests.filter(guest => guest.is_outside()),
-    pleas: season.register.stuck().map(guest => (guest, plea_of(guest, season))),
-    since_tick,
+    pleas: pleading_guests(season).map(guest => (guest, plea_of(guest, season))),
     wind_map: season.air,
   }
 }

@@ -1,5 +1,7 @@
 // One guest's visit: along the road to a door, to bed, to the well in the morning, and away.
-import ./conduct { aims, is_entrance, is_fair_entry, is_shut_in, is_stranded, is_way_off, wants }
+import ./conduct {
+  aims, has_no_way, is_entrance, is_fair_entry, is_shut_in, is_stranded, is_way_off, wants,
+}
 import ./going { Cover }
 import ./grid { Cell, Direction }
 import ./grounds { Door, Gate, longest_detour }
@@ -152,6 +154,15 @@ fn Guest.find_route(self, terrain: Terrain, free_doors: [Door], sign: Door?) -> 
   } else {
     direct
   }
+}
+
+// Whether they'd find no way to go if they looked now. The sign never takes a way from anyone.
+pub fn Guest.is_blocked(self, terrain: Terrain, free_doors: [Door]) -> Bool {
+  claim result == has_no_way(self, terrain, free_doors)
+
+  var looker = copy self
+  looker.come_round(terrain, free_doors)
+  @is_outside() and looker.find_route(terrain, free_doors, none) is none
 }
 
 // Lets one tick pass, and returns true if it's time for the guest to choose their next step.

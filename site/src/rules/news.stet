@@ -43,14 +43,25 @@ fn Plea.words(self) -> Text {
   }
 }
 
-// Of the guests who are stuck, the one whose plea is the news.
+// A waiting guest only looks every few ticks, and never in a pause, so this looks for them.
+pub fn pleading_guests(season: Season) -> List<Guest> {
+  claim result == season.register.guests.filter(guest => should_plead(guest, season))
+
+  terrain = terrain_of(season.sand, season.fences.posts())
+  free_doors = season.register.free_doors()
+  season.register.guests.filter(
+    guest => guest.ticks_stuck > 0 and guest.is_blocked(terrain, free_doors)
+  )
+}
+
+// Of the guests who are pleading, the one whose plea is the news.
 pub fn pleading_guest(season: Season) -> Guest? {
   claim match result {
     some(guest) => season.register.guests.has(guest) and should_plead(guest, season)
     none => every guest in season.register.guests { not should_plead(guest, season) }
   }
 
-  season.register.stuck().max_by(guest => (guest.stage == :arriving, guest.ticks_stuck))
+  pleading_guests(season).max_by(guest => (guest.stage == :arriving, guest.ticks_stuck))
 }
 
 pub fn news_of(season: Season) -> News? {

@@ -74,7 +74,7 @@ test "Sister Oda, behind ten slabs at the red door, says so, and she and Kofi wr
   // Two days on, the guests by the blue door can take a step, and it's the well that's buried.
   while season.tick < calendar.tick_at(6, 8) { season.advance() }
   expect season.sand.depths[grounds.well_step] == 5
-  expect season.register.stuck().map(guest => (guest.stay.door, plea_of(guest, season)))
+  expect pleading_guests(season).map(guest => (guest.stay.door, plea_of(guest, season)))
     == [(some(:blue), :well), (some(:blue), :well)]
   expect (news_of(season)?.text else "").ends_with("“I can't get to the well!”")
 

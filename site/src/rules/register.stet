@@ -78,9 +78,6 @@ pub fn Register.beds_taken(self) -> List<Door> {
   @guests.filter_map(guest => if guest.stage is :asleep(door) { some(door) } else { none })
 }
 
-// The guests who had no way to go when they last looked.
-pub fn Register.stuck(self) -> List<Guest> { @guests.filter(guest => guest.ticks_stuck > 0) }
-
 pub fn Register.has_seen_everyone_off(self) -> Bool { @expected.is_empty() and @guests.is_empty() }
 
 pub fn Register.advance(edit self, sand: Sand, fences: Fences, sign: Door?, tick: Int) {
@@ -160,7 +157,7 @@ fn Register.let_act(edit self, index: Int, sand: Sand, fences: Fences, sign: Doo
   @guests[index] = guest
 }
 
-fn Register.free_doors(self) -> List<Door> {
+pub fn Register.free_doors(self) -> List<Door> {
   claim result == doors_with_room(@guests)
   claim every door: Door {
     result.has(door) == (sleepers(@guests, door) < beds_per_door)

@@ -109,12 +109,16 @@ fn animate(canvas: HTMLCanvasElement) {
   }
 }
 
+// Finding who has no way to go takes a search, so it's done when the season changes, and not in
+// each frame.
+live season_scene = Scene.of(game.current)
+
 fn scene_now() -> Scene {
   if game.phase == :over {
     return time_lapse.frame?.scene else panic("a season that's over has pictures")
   }
 
-  var scene = Scene.of(game.current, game.since_tick)
+  var scene = Scene { ..@season_scene, since_tick: game.since_tick }
   if game.is_looking_ahead { scene.wind_map = game.tomorrows_air }
   scene.highlighted = hands.chosen else hands.hovered
   if hands.gesture is :carrying(carry) and carry.wanted != scene.fences[carry.id] {
