@@ -3,6 +3,7 @@ import ./fences { Fence }
 import ./going { terrain_of }
 import ./grid { Direction }
 import ./helpers { at }
+import ./season { Season }
 
 fn depths(slabs: [Cell]) -> List<Int> { all.map(place => place.depth(Sand(grounds.walls, slabs))) }
 
@@ -14,6 +15,13 @@ test "each place goes by its own step" {
 test "sand only counts against the road where it lies right across" {
   expect depths([at(4, 30), at(4, 30), at(4, 31), at(4, 31)])[4] == 0
   expect depths([at(4, 30), at(4, 30), at(4, 31), at(4, 31), at(4, 32)])[4] == 1
+}
+
+test "at noon on season 1's second day, the road's button starts on the drift that cuts it" {
+  var season = Season(1)
+  while season.tick < 600 { season.advance() }
+  spot = Place.road.spot(season.sand)
+  expect season.sand.depths[spot] == 4 and column_of(spot) is 35 | 36
 }
 
 expect [0, 1, 2, 3, 4].map(depth => cover_of(depth)) == [:clear, :clear, :sandy, :sandy, :buried]

@@ -1,8 +1,10 @@
 import test_tabs { BrowserTab, css, wait }
 import ../left_alone { SpareTime }
 import ../playing {
-  Busy, color_of_cell, play_until, season_after, open_paused, open_season, point_at_cell,
+  Busy, clock, color_of_cell, move_north, play_until, season_after, open_paused, open_season,
+  point_at_cell,
 }
+import ../rules/places { Place }
 
 with test_tabs, SpareTime = Busy {}
 
@@ -70,4 +72,43 @@ test "the road reads Fenced while a fence is right across it" {
   expect road(tab) == ["Fenced", "0 deep"]
   tab.press("up")
   expect road(tab) == ["Clear", "0 deep"]
+}
+
+test "the road reads Buried when every way along it crosses deep sand" {
+  set_time_limit(3m)
+  tab = open_season(1)
+  play_until(tab, 60)
+  expect clock(tab) == "Day 2, 12:00" and road(tab) == ["Buried", "4 deep"]
+
+  var model = season_after(1, 60)
+  for _ in 0..5 { model.sweep(Place.road.spot(model.sand), model.air.toward) }
+  tab.click("Sweep: Road")
+  expect broom(tab) == "25 slabs" and road(tab)[1] == "{Place.road.depth(model.sand)} deep"
+}
+
+test "a fence along the road's clear side buries it, and the time-lapse says the same" {
+  set_time_limit(10m)
+  tab = open_season(1)
+  play_until(tab, 44)
+  expect clock(tab) == "Night 1, 04:00" and road(tab) == ["Sandy", "2 deep"]
+  move_north(tab, "3", 9)
+  expect tab.is_visible("Fence 3: column 30, row 27, running east")
+  expect road(tab) == ["Buried", "4 deep"]
+  for _ in 0..9 { tab.press("down") }
+  expect road(tab) == ["Sandy", "2 deep"]
+
+  // It stands there again for just the time-lapse's next picture.
+  move_north(tab, "3", 9)
+  tab.click("Resume")
+  wait(1100ms)
+  tab.click("Pause")
+  expect road(tab) == ["Buried", "4 deep"]
+  for _ in 0..9 { tab.press("down") }
+  expect road(tab)[0] == "Sandy"
+
+  for button in ["Resume", "Hurry"] { tab.click(button) }
+  wait(95s)
+  while not tab.is_visible("New season") { wait(1s) }
+  tab.type("Time-lapse", "45")
+  expect tab.texts(css("#replayed li")).has("Road: 4 deep")
 }
