@@ -3,6 +3,7 @@ import ./fences { Fences }
 import ./going { cover_of }
 import ./grid { Cell, cell_count, column_of, columns }
 import ./grounds { Door }
+import ./road { is_fenced, is_unavoidable }
 import ./route { Going, Terrain, easiest_route }
 import ./sand { Sand }
 
@@ -40,6 +41,15 @@ pub table Reading | word: Str {
 }
 
 pub fn Place.reading(self, sand: Sand, fences: Fences) -> Reading {
+  claim (result == :fenced) == (self == :road and is_fenced(fences.posts()))
+
+  // Road is Buried exactly when there's no way through 3 slabs or less, and Clear when there's one
+  // through 1 or less.
+  claim if self == :road and result != :fenced {
+    (result == :buried) == is_unavoidable(4, sand.depths, fences.posts())
+      and (result == :clear) == not is_unavoidable(2, sand.depths, fences.posts())
+  }
+
   if self == :road and is_road_fenced(fences) { return :fenced }
   match cover_of(@depth(sand)) {
     :clear => :clear

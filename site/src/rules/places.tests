@@ -26,9 +26,9 @@ test "at noon on season 1's second day, the road's button starts on the drift th
 
 expect [0, 1, 2, 3, 4].map(depth => cover_of(depth)) == [:clear, :clear, :sandy, :sandy, :buried]
 
-// Whether a guest could walk from the west edge to the east on the road alone, if it had no sand.
-fn can_walk_the_road(fences: Fences) -> Bool {
-  terrain = terrain_of(Sand(grounds.walls), fences.posts())
+// Whether a guest could walk from the west edge to the east on the road alone.
+fn can_walk_the_road(fences: Fences, sand: Sand) -> Bool {
+  terrain = terrain_of(sand, fences.posts())
   var to_visit =
     grounds.road_cells.filter(cell => column_of(cell) == 0 and terrain.going[cell] is not none)
   var reached = Set.of(to_visit)
@@ -47,7 +47,7 @@ fn can_walk_the_road(fences: Fences) -> Bool {
 
 fn expect_true_readings(fences: Fences, sand: Sand) {
   by_sand = all.map(place => cover_of(place.depth(sand)).name)
-  road = if can_walk_the_road(fences) { by_sand[4] } else { "fenced" }
+  road = if can_walk_the_road(fences, Sand(grounds.walls)) { by_sand[4] } else { "fenced" }
   expect all.map(place => place.reading(sand, fences).name) == by_sand[..4] + [road]
 }
 
@@ -70,5 +70,20 @@ test "the same holds of fences that stand close together, whatever the sand" (se
     middle = grid.cell_near(near + grid.point(rng.normal(), rng.normal()) * 4.0)
     _ = fences.move(rng.below(4), Fence { middle, along: Direction.all[rng.below(8)] })
     expect_true_readings(fences, sand)
+  }
+}
+
+test "the road reads Buried just when sand keeps a guest from walking it" (seed: u16) {
+  var rng = random.new(seed), fences = Fences(), slabs = List<Cell>()
+  near = grid.center_of(grounds.road_cells[rng.below(grounds.road_cells.size)])
+  for _ in 0..8 {
+    heap = grid.cell_near(near + grid.point(rng.normal(), rng.normal()) * 2.0)
+    slabs.extend(List.filled(rng.below(25), heap))
+    sand = Sand(grounds.walls, slabs)
+    middle = grid.cell_near(near + grid.point(rng.normal(), rng.normal()) * 4.0)
+    _ = fences.move(0, Fence { middle, along: Direction.all[rng.below(8)] })
+
+    reading = Place.road.reading(sand, fences)
+    expect reading == :fenced or (reading == :buried) == not can_walk_the_road(fences, sand)
   }
 }
