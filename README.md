@@ -115,6 +115,11 @@ as "+27", "−3" or "level". It's worked out in the background, and a figure tha
   that was buried as they reached it.
 - **A guest enters at the nearest cell that has a route to a free bed,** up to 12 along the edge from
   the road's end. If none has, they wait at the road's end, and don't turn back while one has opened.
+- **Road's depth is the deepest sand on the shallowest way from end to end,** and is read from a cell of
+  such a way. A way keeps to the road's own paving, and not the paths, goes north, south, east or west,
+  and avoids fence posts. Road reads Fenced exactly when there's none, and its depth then ignores the
+  fences. Otherwise it reads Buried exactly when there's no way through 3 slabs or less, and Clear exactly
+  when there's one through 1 or less.
 - **The fences always stand where they may.** Each is a line of nine posts, or seven on a slant. All
   of them are on the map, and none is on a building, a doorstep or another fence's post, and no two
   fences cross. A move is refused only if it would break that, and then nothing moves.
@@ -163,8 +168,8 @@ calls that finish, and that a route search and a season do finish is only tested
   That the score is the sum of their stars.
 - If the sign is never hung, seasons 1, 7, 47 and 92 go step for step as they did before there was one.
   However it's moved, the sand goes as it would have.
-- Road reads Fenced exactly when the fences alone leave no route along it from end to end, whatever
-  the sand. The paths to the doors and the well don't count as road.
+- Road's row, its button and the time-lapse all go by the cell that's proved to give its depth. A guest
+  can walk the road's length just when it reads Clear or Sandy.
 - A worse season leaves the best score in place, and a better one replaces it.
 - Two tabs keep each other's results, even when they finish the same season together. The game plays
   on when what's saved is damaged or saving is refused.

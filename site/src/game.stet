@@ -176,5 +176,7 @@ pub fn sweep(at: Cell, toward: Direction) -> ignorable Cell? {
 
 // Sweeps downwind, so that the wind will carry on with the job.
 pub fn sweep_place(place: Place) {
-  for _ in 0..slabs_per_chore { sweep(place.spot(@current.sand), @current.air.toward) }
+  for _ in 0..slabs_per_chore {
+    sweep(place.spot(@current.sand, @current.fences), @current.air.toward)
+  }
 }

@@ -1,10 +1,9 @@
 // The five places that have to be kept clear, and how deep the sand is at each.
 import ./fences { Fences }
 import ./going { cover_of }
-import ./grid { Cell, cell_count, column_of, columns }
+import ./grid { Cell }
 import ./grounds { Door }
-import ./road { is_fenced, is_unavoidable }
-import ./route { Going, Terrain, easiest_route }
+import ./road { is_fenced, is_unavoidable, is_way, shallowest_way }
 import ./sand { Sand }
 
 pub type Place = door(Door) | well | road
@@ -20,17 +19,31 @@ pub fn Place.label(self) -> Str {
 }
 
 // The cell whose depth says how the place is doing.
-pub fn Place.spot(self, sand: Sand) -> Cell { @spot_among(sand.depths) }
+pub fn Place.spot(self, sand: Sand, fences: Fences) -> Cell {
+  @spot_among(sand.depths, fences.posts())
+}
 
-pub fn Place.spot_among(self, depths: [Int]) -> Cell {
+pub fn Place.spot_among(self, depths: [Int], posts: [Cell]) -> Cell {
+  require depths.size == grid.cell_count
+
+  // Road's is the deepest cell of some way, and no way is shallower.
+  spec avoided = if not is_fenced(posts) { posts } else { [] }
+  claim if self == :road {
+    is_unavoidable(depths[result], depths, avoided) and any way: List<Cell> {
+      is_way(way, avoided)
+        and way.has(result)
+        and every cell in way { depths[cell] <= depths[result] }
+    }
+  }
+
   match self {
     :door(door) => door.step
     :well => grounds.well_step
-    :road => worst_of_road(depths)
+    :road => worst_of_road(depths, posts)
   }
 }
 
-pub fn Place.depth(self, sand: Sand) -> Int { sand.depths[@spot(sand)] }
+pub fn Place.depth(self, sand: Sand, fences: Fences) -> Int { sand.depths[@spot(sand, fences)] }
 
 // What the player is told about a place.
 pub table Reading | word: Str {
@@ -50,31 +63,19 @@ pub fn Place.reading(self, sand: Sand, fences: Fences) -> Reading {
       and (result == :clear) == not is_unavoidable(2, sand.depths, fences.posts())
   }
 
-  if self == :road and is_road_fenced(fences) { return :fenced }
-  match cover_of(@depth(sand)) {
+  if self == :road and shallowest_way(sand.depths, fences.posts()) is none { return :fenced }
+  match cover_of(@depth(sand, fences)) {
     :clear => :clear
     :sandy => :sandy
     :buried => :buried
   }
 }
 
-const road_slices = List.filled_by(columns, column => {
-  grounds.road_cells.filter(cell => column_of(cell) == column)
-})
-
-// A walker keeps to the road's clearer side, so its worst place is where even that side is deepest.
-fn worst_of_road(depths: [Int]) -> Cell {
-  clearest = road_slices.filter_map(slice => slice.min_by(cell => depths[cell]))
-  clearest.max_by(cell => depths[cell]) else panic("the road has cells")
-}
-
-// Whether the fences alone leave no route along the road's paving, from one end to the other.
-fn is_road_fenced(fences: Fences) -> Bool {
-  var going = List<Going?>.filled(cell_count, none)
-  for cell in grounds.road_cells { going[cell] = 1 }
-  for post in fences.posts() { going[post] = none }
-
-  terrain = Terrain { going }
-  starts = road_slices[0].filter(cell => terrain.going[cell] is not none)
-  starts.all(start => easiest_route(terrain, start, road_slices[columns - 1]) is none)
+// The deepest cell of the shallowest way. If the posts leave no way, the sand is judged without
+// them.
+fn worst_of_road(depths: [Int], posts: [Cell]) -> Cell {
+  way = shallowest_way(depths, posts)
+    else shallowest_way(depths, [])
+    else panic("the road joins its ends")
+  way.max_by(cell => depths[cell]) else panic("a way has cells")
 }

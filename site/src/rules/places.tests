@@ -1,11 +1,13 @@
 import random
 import ./fences { Fence }
 import ./going { terrain_of }
-import ./grid { Direction }
+import ./grid { Direction, column_of }
 import ./helpers { at }
 import ./season { Season }
 
-fn depths(slabs: [Cell]) -> List<Int> { all.map(place => place.depth(Sand(grounds.walls, slabs))) }
+fn depths(slabs: [Cell]) -> List<Int> {
+  all.map(place => place.depth(Sand(grounds.walls, slabs), Fences()))
+}
 
 test "each place goes by its own step" {
   expect depths([]) == [0, 0, 0, 0, 0]
@@ -17,10 +19,19 @@ test "sand only counts against the road where it lies right across" {
   expect depths([at(4, 30), at(4, 30), at(4, 31), at(4, 31), at(4, 32)])[4] == 1
 }
 
+test "while the road is fenced, its depth is that of the sand alone" {
+  sand = Sand(grounds.walls, [at(4, 30), at(4, 30), at(4, 31), at(4, 31)])
+  var fences = Fences()
+  expect fences.move(1, Fence { middle: at(4, 32), along: :east })
+  expect Place.road.reading(sand, fences) == :sandy and Place.road.depth(sand, fences) == 2
+  expect fences.move(0, Fence { middle: at(11, 30), along: :south })
+  expect Place.road.reading(sand, fences) == :fenced and Place.road.depth(sand, fences) == 0
+}
+
 test "at noon on season 1's second day, the road's button starts on the drift that cuts it" {
   var season = Season(1)
   while season.tick < 600 { season.advance() }
-  spot = Place.road.spot(season.sand)
+  spot = Place.road.spot(season.sand, season.fences)
   expect season.sand.depths[spot] == 4 and column_of(spot) is 35 | 36
 }
 
@@ -46,7 +57,7 @@ fn can_walk_the_road(fences: Fences, sand: Sand) -> Bool {
 }
 
 fn expect_true_readings(fences: Fences, sand: Sand) {
-  by_sand = all.map(place => cover_of(place.depth(sand)).name)
+  by_sand = all.map(place => cover_of(place.depth(sand, fences)).name)
   road = if can_walk_the_road(fences, Sand(grounds.walls)) { by_sand[4] } else { "fenced" }
   expect all.map(place => place.reading(sand, fences).name) == by_sand[..4] + [road]
 }

@@ -47,9 +47,11 @@ pub view Board() {
 
 // What a picture of the time-lapse shows, besides its fences.
 view Replayed(scene: Scene) {
+  live posts = scene.fences.flat_map(fence => fence.posts())
+
   for index, place in places.all key index {
     <li>
-      "{place.label()}: {scene.depths[place.spot_among(scene.depths)]} deep"
+      "{place.label()}: {scene.depths[place.spot_among(scene.depths, @posts)]} deep"
       if place is :door(door) and scene.sign == door { ", with the sign" }
     </li>
   }

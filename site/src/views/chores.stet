@@ -28,7 +28,7 @@ pub view Chores() {
 }
 
 view Chore(place: Place, is_tired: Bool) {
-  live depth = place.depth(game.current.sand)
+  live depth = place.depth(game.current.sand, game.current.fences)
   live reading = place.reading(game.current.sand, game.current.fences)
 
   <li class.door={place is :door(_)}>

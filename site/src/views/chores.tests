@@ -81,9 +81,13 @@ test "the road reads Buried when every way along it crosses deep sand" {
   expect clock(tab) == "Day 2, 12:00" and road(tab) == ["Buried", "4 deep"]
 
   var model = season_after(1, 60)
-  for _ in 0..5 { model.sweep(Place.road.spot(model.sand), model.air.toward) }
+  for _ in 0..5 {
+    model.sweep(Place.road.spot(model.sand, model.fences), model.air.toward)
+  }
+
   tab.click("Sweep: Road")
-  expect broom(tab) == "25 slabs" and road(tab)[1] == "{Place.road.depth(model.sand)} deep"
+  expect broom(tab) == "25 slabs"
+    and road(tab)[1] == "{Place.road.depth(model.sand, model.fences)} deep"
 }
 
 test "a fence along the road's clear side buries it, and the time-lapse says the same" {
