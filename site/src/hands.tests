@@ -115,3 +115,15 @@ test "opening the help in the middle of a drag puts the fence back, and the next
   tab.pointer_up()
   expect fence(tab, 2) == "column 19, row 34, running east"
 }
+
+test "one Escape lets go of a fence after a click on Open the inn, Pause or a sign button" {
+  set_time_limit(2m)
+  tab = open_season(1)
+  for button in ["Open the inn", "Pause", "Sign: Blue door"] {
+    tab.click(button)
+    tab.press("2")
+    wait(1s)
+    for key in ["escape", "up"] { tab.press(key) }
+    expect fence(tab, 2) == "column 19, row 36, running east"
+  }
+}
