@@ -28,6 +28,8 @@ balance in about two minutes.
 - Keys: 1 to 4 choose a fence, the arrows move it and R turns it. P pauses, H hurries, T shows
   tomorrow's wind and ? shows the help. You can move fences and sweep while paused. At the ending, L
   switches the time-lapse to the inn left alone.
+- **One Escape** lets go of a chosen fence, or puts back one that's being dragged, even while a tooltip
+  shows. While a dialog is open, it only closes that.
 - **B takes up the broom,** and lets go of any fence. It starts on the guest whose plea is showing, or
   else on the red door's step, and points downwind. The arrows move it, R turns it clockwise, and S
   sweeps one slab as a pointer would, and repeats if held. Escape, choosing a fence, a press on the map

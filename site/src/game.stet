@@ -54,7 +54,7 @@ pub live tomorrows_air = Airflow(@tomorrows_wind, @fences)
 
 pub live is_under_way = @phase is :playing | :paused
 
-pub live shows_dialog = @shows_help or start_over.running
+live shows_dialog = @shows_help or start_over.running
 
 // The clock also stops for as long as a dialog covers the map.
 live is_running = @phase == :playing and not @shows_dialog

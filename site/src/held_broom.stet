@@ -1,5 +1,4 @@
 // The broom as the keys hold it, at one cell and pointing one way.
-import browser
 import ./game
 import ./rules/grid { Cell, Direction, neighbor }
 import ./rules/grounds { Door }
@@ -25,16 +24,6 @@ task put_down_when_the_season_ends {
   run while not game.is_under_way
 
   put_down()
-}
-
-// The first key after a click, which is often B, brings up the tooltip of the button that was
-// clicked. A tooltip keeps an Escape from the page's shortcuts, so this hears the key before it
-// does.
-task put_down_at_escape {
-  run while @aim is not none and not game.shows_dialog
-
-  window.on_keydown(event => if event.key == "Escape" { put_down() }, capture: true)
-  await until @aim is none
 }
 
 pub fn nudge(direction: Direction) {

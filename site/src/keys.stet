@@ -1,4 +1,5 @@
 // The keyboard's commands.
+import browser
 import widgets/shortcuts { Command, Listener }
 import ./game
 import ./hands
@@ -52,8 +53,7 @@ fn applies(action: Action) -> Bool {
     :help => true
     :switch_inns => game.phase == :over
     _ if game.phase == :over => false
-    :nudge(_) | :turn => hands.chosen is not none or @has_broom
-    :let_go => hands.chosen is not none
+    :nudge(_) | :turn | :let_go => hands.chosen is not none or @has_broom
     :sweep => @has_broom
     :move_sign => game.is_under_way
     else => true
@@ -74,7 +74,7 @@ pub fn press(event: KeyEvent) {
     }
     :turn if @has_broom => held_broom.turn()
     :turn => hands.turn_fence()
-    :let_go => hands.cancel()
+    :let_go => let_go()
     :move_sign => game.move_sign_on()
     :pause => game.play_or_pause()
     :hurry => game.toggle_hurry()
@@ -85,4 +85,18 @@ pub fn press(event: KeyEvent) {
       game.set_help(true)
     }
   }
+}
+
+fn let_go() {
+  hands.cancel()
+  held_broom.put_down()
+}
+
+// The first key after a click brings up the tooltip of the button that was clicked. A tooltip keeps
+// an Escape from `press`, so this hears the key before it does. An open dialog still gets it alone.
+pub fn hear_escape_first() {
+  window.on_keydown(event => {
+    if event.key != "Escape" or event.repeat or not applies(:let_go) { return }
+    if document.query_selector("dialog[open]") is none { let_go() }
+  }, capture: true)
 }
