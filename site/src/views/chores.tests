@@ -1,4 +1,4 @@
-import test_tabs { BrowserTab, css, wait }
+import test_tabs { BrowserTab, css, role, wait }
 import ../left_alone { SpareTime }
 import ../playing {
   Busy, clock, color_of_cell, move_north, play_until, season_after, open_paused, open_season,
@@ -115,4 +115,38 @@ test "a fence along the road's clear side buries it, and the time-lapse says the
   while not tab.is_visible("New season") { wait(1s) }
   tab.type("Time-lapse", "45")
   expect tab.texts(css("#replayed li")).has("Road: 4 deep")
+}
+
+// Rests on one button until its tooltip shows, and clicks another, `down` pixels from its top.
+fn click_after_resting(tab: BrowserTab, rested_on: Str, button: Str, down: F64) {
+  tab.hover(rested_on)
+  wait(1s)
+  expect tab.count(role(:tooltip)) == 1
+  tab.point_at(button, 16.0, down)
+  tab.pointer_down()
+  tab.pointer_up()
+}
+
+test "a row's button takes the first click, at its top or middle, after a rest on the one above" {
+  set_time_limit(3m)
+  down = each(0.5, 16.0)
+  tab = open_season(1)
+  play_until(tab, 40)
+  var model = season_after(1, 40)
+  for row in 1..places.all.size {
+    (above, place) = (places.all[row - 1], places.all[row])
+    click_after_resting(tab, "Sweep: {above.label()}", "Sweep: {place.label()}", down)
+    for _ in 0..5 {
+      model.sweep(place.spot(model.sand, model.fences), model.air.toward)
+    }
+
+    expect broom(tab) == "{model.broom.strength} slabs"
+    expect tab.texts(css(".cover small"))
+      == places.all.map(it => "{it.depth(model.sand, model.fences)} deep")
+  }
+
+  for (above, door) in [("Blue door", "Red door"), ("Red door", "Green door")] {
+    click_after_resting(tab, "Sign: {above}", "Sign: {door}", down)
+    expect tab.attribute("Sign: {door}", "aria-pressed") == "true"
+  }
 }
