@@ -1,6 +1,6 @@
-import test_tabs { BrowserTab, css, open_tab, role, wait }
+import test_tabs { BoundingBox, BrowserTab, css, open_tab, role, wait }
 import ./left_alone { SpareTime }
-import ./playing { Busy, clock, color_of_cell, open_season }
+import ./playing { Busy, clock, color_of_cell, open_paused, open_season }
 
 with test_tabs, SpareTime = Busy {}
 
@@ -118,6 +118,46 @@ test "the page fits a phone and a small laptop" {
   tab.resize(1280, 640)
   forecast = tab.bounding_box(css("ol[aria-label=Forecast]"))
   expect forecast.y + forecast.height <= 640.0 and not tab.overflows_horizontally(css("html"))
+}
+
+const names_in_play = [
+  "Tomorrow's wind", "Resume", "Hurry", "Restart the season", "How to play", "Sign: Blue door",
+  "Sign: Red door", "Sign: Green door", "Sweep: Blue door", "Sweep: Red door", "Sweep: Green door",
+  "Sweep: Well", "Sweep: Road",
+]
+
+// Rests the pointer on a button, and gives the place of its tooltip.
+fn tooltip_of(tab: BrowserTab, button: Str) -> BoundingBox {
+  tab.hover(css("h1"))
+  tab.hover(button)
+  wait(500ms)
+  tab.bounding_box(css(".floating-panel"))
+}
+
+test "no tooltip comes between the pointer and a button, in a wide window or a narrow one" {
+  set_time_limit(5m)
+  tab = open_paused()
+  tab.resize(each(1280, 390), 900)
+  buttons = names_in_play.map(name => role(:button, name))
+  expect buttons.size == tab.count(css("button"))
+
+  var covered = 0
+  for rested_on in buttons {
+    tip = tooltip_of(tab, rested_on)
+    for button in buttons {
+      box = tab.bounding_box(button)
+      if not tip.overlaps(box) { continue }
+      expect tooltip_of(tab, rested_on) == tip
+
+      // This fails if anything but the button is in the middle of what the tooltip covers.
+      x = (max(tip.x, box.x) + min(tip.x + tip.width, box.x + box.width)) / 2.0
+      y = (max(tip.y, box.y) + min(tip.y + tip.height, box.y + box.height)) / 2.0
+      tab.point_at(button, x - box.x, y - box.y)
+      covered += 1
+    }
+  }
+
+  expect covered > 0
 }
 
 test "random clicking breaks nothing" {
