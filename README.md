@@ -38,6 +38,8 @@ balance in about two minutes.
   every four seconds for what the wind does.
 - **Hang the sign** on a door with the button in its row, to send guests next door. D moves it on.
 
+A tooltip never takes a click, which goes to whatever is under it.
+
 On a phone, the notices have a strip of their own under the map, or above it if the phone is sideways.
 
 The address has the season's number, so a friend who opens it gets the same winds. A season that's

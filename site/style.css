@@ -19,6 +19,9 @@ body { background: var(--dusk) }
 .dark { --secondary: #46353f; --accent: #57434e; --muted: #3a2c35; --popover: #31252e }
 button[aria-pressed="true"] { background: var(--sand); color: var(--ink) }
 
+/* A tooltip may lie over another button, which still has to get its clicks. */
+.tip { pointer-events: none }
+
 /* On a wide screen, the map is as large as will fit without scrolling. */
 .game {
   --side: 21rem;

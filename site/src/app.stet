@@ -34,7 +34,7 @@ view Page() {
     </div>
     if game.shows_help { <Help on.close={game.set_help(false)}/> }
     <ConfirmDialog/>
-    <Tooltips/>
+    <Tooltips popup_class="tip"/>
     <ToastList/>
   </main>
 }

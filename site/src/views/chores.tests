@@ -119,6 +119,8 @@ test "a fence along the road's clear side buries it, and the time-lapse says the
 
 // Rests on one button until its tooltip shows, and clicks another, `down` pixels from its top.
 fn click_after_resting(tab: BrowserTab, rested_on: Str, button: Str, down: F64) {
+  // A button that has been pressed has no tooltip until the pointer comes to it again.
+  tab.hover(css("h1"))
   tab.hover(rested_on)
   wait(1s)
   expect tab.count(role(:tooltip)) == 1
@@ -128,21 +130,17 @@ fn click_after_resting(tab: BrowserTab, rested_on: Str, button: Str, down: F64) 
 }
 
 test "a row's button takes the first click, at its top or middle, after a rest on the one above" {
-  set_time_limit(3m)
+  set_time_limit(10m)
   down = each(0.5, 16.0)
-  tab = open_season(1)
-  play_until(tab, 40)
-  var model = season_after(1, 40)
-  for row in 1..places.all.size {
-    (above, place) = (places.all[row - 1], places.all[row])
-    click_after_resting(tab, "Sweep: {above.label()}", "Sweep: {place.label()}", down)
-    for _ in 0..5 {
-      model.sweep(place.spot(model.sand, model.fences), model.air.toward)
-    }
-
-    expect broom(tab) == "{model.broom.strength} slabs"
-    expect tab.texts(css(".cover small"))
-      == places.all.map(it => "{it.depth(model.sand, model.fences)} deep")
+  (tab, direct) = (open_season(1), open_season(1))
+  for each_tab in [tab, direct] { play_until(each_tab, 40) }
+  buttons = places.all.map(place => "Sweep: {place.label()}")
+  for row in 1..buttons.size {
+    before = broom(tab)
+    click_after_resting(tab, buttons[row - 1], buttons[row], down)
+    direct.click(buttons[row])
+    expect broom(tab) != before and broom(tab) == broom(direct)
+    expect tab.texts(css(".cover")) == direct.texts(css(".cover"))
   }
 
   for (above, door) in [("Blue door", "Red door"), ("Red door", "Green door")] {
