@@ -171,7 +171,8 @@ calls that finish, and that a route search and a season do finish is only tested
 - The guests' timetable, how fast they walk, how long they wait, their grievances and their remarks.
   That the score is the sum of their stars.
 - If the sign is never hung, seasons 1, 7, 47 and 92 go step for step as they did before there was one.
-  However it's moved, the sand goes as it would have.
+  However it's moved, the sand goes as it would have. Season 6 is pinned in the same way, with a fence
+  moved, the sign hung and sand swept.
 - Road's row, its button and the time-lapse all go by the cell that's proved to give its depth. A guest
   can walk the road's length just when it reads Clear or Sandy.
 - A worse season leaves the best score in place, and a better one replaces it.
@@ -211,6 +212,13 @@ calls that finish, and that a route search and a season do finish is only tested
   differs. So a change to the rules should also drop the saved figures.
 - "Seasons kept" is in pages of 25. A damaged result is passed over. If saving is refused, a notice says
   so, and the result lasts until the tab is closed.
+
+### Left as they are, by the owner's choice
+
+- The sign can cost a guest their bed, and guests fall back on its door without waiting.
+- A guest can walk for over a day, and check-out can last over a day.
+- Swept sand can bury another place, and sweeping on the welcome spends the broom.
+- The letter keys go by the letter that's typed, and not by where the key is.
 
 ## The code
 
