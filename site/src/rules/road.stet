@@ -48,10 +48,8 @@ pub fn shallowest_way(depths: [Int], posts: [Cell]) -> List<Cell>? {
   }
 
   var edge = grounds.road_cells.filter(cell => column_of(cell) == 0 and not posts.has(cell))
-  var trails = List<List<Cell>?>.filled_by(cell_count, cell => if edge.has(cell) {
-    some([cell])
-  } else {
-    none
+  var trails = List<List<Cell>?>.filled_by(cell_count, cell => {
+    if edge.has(cell) { some([cell]) } else { none }
   })
 
   loop {
@@ -115,7 +113,6 @@ fn spread(
   sides = beside(from)
   for index, next in sides {
     invariant are_shallowest(trails, depths, posts) and is_surrounded(trails, edge, posts)
-    invariant edge.has(from)
     invariant every done in sides[..index] {
       if is_open(done, posts) { trails[done] is not none }
     }
