@@ -77,6 +77,9 @@ pub fn easiest_route(terrain: Terrain, start: Cell, goals: [Cell]) -> List<Direc
 
   claim if result is not none { not is_cut_off(terrain, start, goals) }
 
+  // Most guests who wait are waiting for a buried step, and it takes no search to see that.
+  if goals.all(goal => goal != start and terrain.going[goal] is none) { return none }
+
   marks = survey(terrain, start)
   prove every route: List<Direction> { is_no_easier(terrain, start, marks, route) } by {
     no_route_beats_the_marks(terrain, start, marks, route)
