@@ -72,8 +72,14 @@ def reset_graphics(tab):
     tab.wait_until(f"probe.restored > {restored}")
 
 
+def season_in_words(tab):
+    """Leaves out tooltips and the ending's saved figures, which come in their own time."""
+    return tab.run("""[...document.querySelectorAll('header, .land, [aria-label^=Places], hgroup')]
+        .map(part => part.textContent)""")
+
+
 def expect_map_back(tab, when):
-    words = tab.text("main")
+    words = season_in_words(tab)
     reset_graphics(tab)
     assert tab.run("probe.comesBack()"), f"the map didn't come back {when}"
 
@@ -81,7 +87,7 @@ def expect_map_back(tab, when):
     while tab.run(f"probe.wipe({wiped})"):
         assert tab.run("probe.comesBack()"), f"the map didn't come back {when}, without canvas {wiped}"
         wiped += 1
-    assert wiped > 1 and tab.text("main") == words, f"the season was disturbed {when}"
+    assert wiped > 1 and season_in_words(tab) == words, f"the season was disturbed {when}"
 
 
 with open_tab("--disable-gpu-process-crash-limit", "--force-prefers-reduced-motion") as tab:
