@@ -1,6 +1,6 @@
 import test_tabs { BrowserTab, css, wait }
 import ./left_alone { SpareTime }
-import ./playing { Busy, color_of_cell, open_season, pixel_of, point_at_cell }
+import ./playing { Busy, clock, color_of_cell, open_paused, open_season, pixel_of, point_at_cell }
 
 with test_tabs, SpareTime = Busy {}
 
@@ -126,4 +126,53 @@ test "one Escape lets go of a fence after a click on Open the inn, Pause or a si
     for key in ["escape", "up"] { tab.press(key) }
     expect fence(tab, 2) == "column 19, row 36, running east"
   }
+}
+
+test "the keys neither choose nor move a fence during a drag, and then move the one that was dragged" {
+  set_time_limit(2m)
+  tab = open_paused()
+  pick_up(tab, 41, 36)
+  point_at_cell(tab, 41, 8)
+  for key in ["2", "up"] { tab.press(key) }
+  expect fence(tab, 4) == "column 41, row 8, running east"
+  expect fence(tab, 2) == "column 19, row 36, running east"
+  tab.pointer_up()
+  tab.press("up")
+  expect fence(tab, 4) == "column 41, row 7, running east"
+  expect fence(tab, 2) == "column 19, row 36, running east"
+}
+
+test "a chosen fence is still chosen after a restart" {
+  set_time_limit(2m)
+  tab = open_paused()
+  tab.press("2")
+  tab.click("Restart the season")
+  tab.click("Start over")
+  tab.press("up")
+  expect tab.is_visible("Open the inn") and fence(tab, 2) == "column 19, row 35, running east"
+}
+
+test "hiding the tab stops the clock, and puts back a fence that's being dragged" {
+  set_time_limit(2m)
+  tab = open_season(1)
+  tab.click("Open the inn")
+  wait(5s)
+  expect clock(tab) == "Day 1, 08:00"
+  tab.hide()
+  wait(1m)
+  tab.show()
+
+  // It's the first frame that would make up the lost minute.
+  wait(500ms)
+  expect clock(tab) == "Day 1, 08:00"
+
+  tab.click("Pause")
+  pick_up(tab, 41, 36)
+  point_at_cell(tab, 41, 8)
+  expect fence(tab, 4) == "column 41, row 8, running east"
+  tab.hide()
+  tab.show()
+  expect fence(tab, 4) == "column 41, row 36, running east"
+  tab.pointer_up()
+  expect fence(tab, 4) == "column 41, row 36, running east"
 }

@@ -211,3 +211,44 @@ test "the map shows the broom's cell and which way it points" {
   tab.press("escape")
   expect not is_marked(tab, 34.5, 38.5)
 }
+
+test "B ends a sweep by the pointer, even while the pointer stays down" {
+  set_time_limit(2m)
+  tab = open_paused()
+  point_at_cell(tab, 9, 7)
+  tab.pointer_down()
+  wait(500ms)
+  tab.press("b")
+  expect strength(tab) == "23 slabs"
+  wait(2s)
+  expect strength(tab) == "23 slabs"
+  expect heard(tab) == "Broom: column 30, row 20, pointing east, 0 deep"
+}
+
+test "hiding the tab leaves the broom in hand, and a right click puts down the broom but no fence" {
+  set_time_limit(2m)
+  tab = open_paused()
+  tab.press("b")
+  tab.hide()
+  tab.show()
+  expect heard(tab) != ""
+  tab.right_click(css("canvas"))
+  expect heard(tab) == ""
+
+  tab.press("2")
+  tab.right_click(css("canvas"))
+  tab.press("up")
+  expect tab.is_visible("Fence 2: column 19, row 35, running east")
+}
+
+test "neither Escape nor a fence's key ends a sweep by the pointer" {
+  set_time_limit(2m)
+  tab = open_paused()
+  point_at_cell(tab, 9, 7)
+  tab.pointer_down()
+  for key in ["escape", "2"] { tab.press(key) }
+  wait(500ms)
+  tab.pointer_up()
+  tab.press("up")
+  expect strength(tab) == "23 slabs" and tab.is_visible("Fence 2: column 19, row 36, running east")
+}

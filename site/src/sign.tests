@@ -204,3 +204,19 @@ test "in season 47 the sign wins eight stars, and the time-lapse shows when it h
   tab.click("Left alone")
   expect replayed(tab, 76, "Day 2, 20:00") == []
 }
+
+test "in season 3 a sign that's left on the blue door costs Old Bashir his bed"
+    with SpareTime = Busy { refusals: 0 } {
+  set_time_limit(10m)
+  tab = open_season(3)
+  tab.click("Open the inn")
+  tab.press("d")
+  expect signed(tab) == ["Blue door"]
+  tab.click("Hurry")
+  wait(110s)
+  while not tab.is_visible("New season") { wait(1s) }
+  expect tab.texts(css("hgroup > *")) == ["Season 3: 116 stars of 165", "“A dune with a chimney”"]
+  expect tab.texts(css(".measures dd"))[..2] == ["126", "−10"]
+  bashir = tab.texts(css(".book li", showing: "Old Bashir")).join("")
+  expect bashir.ends_with("Old Bashir ☆☆☆☆☆ Day 5, 21:00 · Turned back Left alone: ★★★★★ −5")
+}

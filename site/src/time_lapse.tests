@@ -1,5 +1,6 @@
 import test_tabs { BrowserTab, css, wait }
-import ./playing { color_of_cell, hurry_to_the_end, move_north, open_season }
+import ./left_alone { SpareTime }
+import ./playing { Busy, clock, color_of_cell, hurry_to_the_end, move_north, open_season, reload }
 
 with test_tabs
 
@@ -64,4 +65,28 @@ test "the time-lapse switches to the inn left alone, at the same moment" {
   expect whose(tab) == [] and picture(tab) == []
   hurry_to_the_end(tab)
   expect not tab.is_checked("Left alone") and whose(tab) == ["Your inn"]
+}
+
+test "the last day has no tomorrow's wind, and with less motion the time-lapse waits to be played"
+    with SpareTime = Busy {} {
+  set_time_limit(10m)
+  tab = open_season(1)
+  tab.set_reduced_motion(true)
+  reload(tab)
+  tab.click("Open the inn")
+  tab.click("Hurry")
+  wait(97500ms)
+  tab.click("Pause")
+  expect clock(tab) == "Day 7, 08:00" and tab.is_disabled("Tomorrow's wind")
+  tab.press("t")
+  expect tab.attribute("Tomorrow's wind", "aria-pressed") == "false"
+  expect not tab.is_visible("The arrows and shelters are tomorrow's.")
+
+  tab.click("Resume")
+  while not tab.is_visible("New season") { wait(1s) }
+  wait(3s)
+  expect moment(tab) == "Day 1, 06:00"
+  tab.click("Play the time-lapse")
+  wait(2s)
+  expect moment(tab) == "Night 1, 02:00" and tab.is_visible("Pause the time-lapse")
 }

@@ -148,3 +148,17 @@ test "a row's button takes the first click, at its top or middle, after a rest o
     expect tab.attribute("Sign: {door}", "aria-pressed") == "true"
   }
 }
+
+test "sweeping on the welcome spends the broom" {
+  set_time_limit(2m)
+  tab = open_season(1)
+  point_at_cell(tab, 9, 7)
+  for _ in 0..3 {
+    tab.pointer_down()
+    tab.pointer_up()
+  }
+
+  tab.click("Open the inn")
+  tab.click("Pause")
+  expect broom(tab) == "27 slabs"
+}
