@@ -18,7 +18,7 @@ import ./views/welcome { Welcome }
 with SpareTime = AfterAMoment {}
 
 view Page() {
-  <main class="game dark" on.keydown={keys.press(event)} on.mount={keys.hear_escape_first()}>
+  <main class="game dark" on.keydown={keys.press(event)} on.mount={keys.hear_escape()}>
     <TopBar/>
     <div class="land">
       <Board/>

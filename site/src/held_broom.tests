@@ -1,3 +1,4 @@
+// The broom, as the keys hold it.
 import test_tabs { BrowserTab, TestColor, css, wait }
 import ./left_alone { SpareTime }
 import ./playing { Busy, clock, open_paused, open_season, play_until_shut_in, point_at_cell }

@@ -3,7 +3,6 @@ import browser
 import widgets/shortcuts { Command, Listener }
 import ./game
 import ./hands
-import ./held_broom
 import ./rules/fences { FenceId }
 import ./rules/grid { Direction }
 import ./time_lapse
@@ -45,16 +44,14 @@ pub live all: List<Command<Action>> = [
 
 var listener = Listener()
 
-live has_broom = held_broom.aim is not none
-
 // Keys that have nothing to do are left to the browser, which scrolls with the arrows.
 fn applies(action: Action) -> Bool {
   match action {
     :help => true
     :switch_inns => game.phase == :over
     _ if game.phase == :over => false
-    :nudge(_) | :turn | :let_go => hands.chosen is not none or @has_broom
-    :sweep => @has_broom
+    :nudge(_) | :turn | :let_go => hands.fence_id is not none or hands.aim is not none
+    :sweep => hands.aim is not none
     :move_sign => game.is_under_way
     else => true
   }
@@ -63,40 +60,30 @@ fn applies(action: Action) -> Bool {
 pub fn press(event: KeyEvent) {
   action = @listener.press(event, @all.filter(command => applies(command.id))) else return
   match action {
-    :nudge(direction) if @has_broom => held_broom.nudge(direction)
-    :nudge(direction) => hands.nudge_fence(direction)
-    :sweep => held_broom.sweep()
+    :nudge(direction) => hands.nudge(direction)
+    :sweep => hands.sweep_at_aim()
     _ if event.repeat => {}
+    :let_go => {}  // This is listed for the help, and it's `hear_escape` that acts on it.
     :choose(id) => hands.choose(id)
-    :take_broom => {
-      hands.cancel()
-      held_broom.take_up()
-    }
-    :turn if @has_broom => held_broom.turn()
-    :turn => hands.turn_fence()
-    :let_go => let_go()
+    :take_broom => hands.take_up_broom()
+    :turn => hands.turn()
     :move_sign => game.move_sign_on()
     :pause => game.play_or_pause()
     :hurry => game.toggle_hurry()
     :look_ahead => game.toggle_looking_ahead()
     :switch_inns => time_lapse.switch_inns()
     :help => {
-      hands.cancel()
+      hands.interrupt()
       game.set_help(true)
     }
   }
 }
 
-fn let_go() {
-  hands.cancel()
-  held_broom.put_down()
-}
-
 // The first key after a click brings up the tooltip of the button that was clicked. A tooltip keeps
 // an Escape from `press`, so this hears the key before it does. An open dialog still gets it alone.
-pub fn hear_escape_first() {
+pub fn hear_escape() {
   window.on_keydown(event => {
     if event.key != "Escape" or event.repeat or not applies(:let_go) { return }
-    if document.query_selector("dialog[open]") is none { let_go() }
+    if document.query_selector("dialog[open]") is none { hands.let_go() }
   }, capture: true)
 }

@@ -5,8 +5,7 @@ import ../rules/news { news_of }
 import ../draw/picture { Picture }
 import ../draw/scene { Scene }
 import ../game
-import ../hands
-import ../held_broom { Aim }
+import ../hands { Aim }
 import ../rules/fences { Fence }
 import ../rules/grid { center_of, column_of, row_of }
 import ../rules/places
@@ -26,11 +25,11 @@ pub view Board() {
       aria-label="The inn{if time_lapse.shows_left_alone { " left alone," } else { "" }} and the desert round it"
       aria-describedby="fence-places broom-place replayed"
       class.can-grab={hands.hovered is not none and game.phase != :over}
-      class.is-grabbing={hands.gesture is :carrying(_)}
+      class.is-grabbing={hands.hold is :carrying(_)}
       on.pointerdown={hands.press(event)}
       on.pointermove={hands.move(event)}
       on.pointerup={hands.release(event)}
-      on.pointercancel={hands.interrupt(event)}
+      on.pointercancel={hands.cancel_pointer(event)}
       on.pointerleave={hands.leave()}
       on.mount={await animate(element)}
     ></canvas>
@@ -83,10 +82,10 @@ view BroomPlace() {
   var words = ""
 
   task keep_up {
-    restart on held_broom.aim, game.current.broom.swept, game.phase
+    restart on hands.aim, game.current.broom.swept, game.phase
 
     @words = ""
-    while held_broom.aim is some(aim) {
+    while hands.aim is some(aim) {
       @words = describe_broom(aim)
       await sleep(4s)
     }
@@ -122,20 +121,20 @@ fn scene_now() -> Scene {
 
   var scene = Scene { ..@season_scene, since_tick: game.since_tick }
   if game.is_looking_ahead { scene.wind_map = game.tomorrows_air }
-  scene.highlighted = hands.chosen else hands.hovered
-  if hands.gesture is :carrying(carry) and carry.wanted != scene.fences[carry.id] {
+  scene.highlighted = hands.fence_id else hands.hovered
+  if hands.hold is :carrying(carry) and carry.wanted != scene.fences[carry.id] {
     scene.refused = carry.wanted
   }
 
-  if hands.gesture is :sweeping(stroke) {
+  if hands.hold is :sweeping(stroke) {
     scene.broom = stroke.at
     scene.thrown_to = stroke.landed.map(cell => center_of(cell))
   }
 
-  if held_broom.aim is some(aim) {
+  if hands.aim is some(aim) {
     scene.broom = center_of(aim.at)
     scene.broom_points = aim.toward
-    scene.thrown_to = held_broom.landed.map(cell => center_of(cell))
+    scene.thrown_to = hands.landed.map(cell => center_of(cell))
   }
 
   scene
