@@ -1,17 +1,25 @@
 // The broom, and the sand that flies from it.
 import math { pi }
-import ../rules/grid { Direction, Point, columns, point, rows }
+import ../rules/grid { Cell, Direction, Point, center_of, columns, point, rows }
 import ./pen { Pen, disc, line, polygon }
 
 const grain_count = 18
 
-// The broom only swings while it has something to throw.
-pub fn draw(pen: Pen, at: Point, thrown_to: Point?, seconds: F64) {
-  if thrown_to is some(to) { draw_grains(pen, at, to, seconds) }
+pub data Pose {
+  at: Point,
+  // Which way the broom points, if it's the keys that hold it.
+  aim: Direction? = none,
+  // Where the sand that's being swept comes down.
+  landed: Cell?,
+}
 
-  head = at + point(if thrown_to is none { 0.0 } else { (seconds * 20.0).sin() * 0.5 }, 0.3)
-  neck = at + point(0.35, -0.9)
-  line(pen, "#5e3f2c", 0.2, [neck, at + point(1.4, -3.4)])
+// The broom only swings while it has something to throw.
+pub fn Pose.draw(self, pen: Pen, seconds: F64) {
+  if @landed is some(cell) { draw_grains(pen, @at, center_of(cell), seconds) }
+
+  head = @at + point(if @landed is none { 0.0 } else { (seconds * 20.0).sin() * 0.5 }, 0.3)
+  neck = @at + point(0.35, -0.9)
+  line(pen, "#5e3f2c", 0.2, [neck, @at + point(1.4, -3.4)])
   polygon(pen, "#f6e09a", [
     neck - point(0.25, 0.1),
     neck + point(0.25, 0.1),
@@ -26,16 +34,17 @@ pub fn draw(pen: Pen, at: Point, thrown_to: Point?, seconds: F64) {
 }
 
 // Marks the broom's cell and the way that it points, in light on dark so that any ground shows it.
-pub fn draw_aim(pen: Pen, at: Point, toward: Direction) {
+pub fn Pose.draw_aim(self, pen: Pen) {
+  toward = @aim else return
   corners = [(-0.6, -0.6), (0.6, -0.6), (0.6, 0.6), (-0.6, 0.6), (-0.6, -0.6)]
   (along, across) = (toward.unit(), toward.turned(2).unit())
 
   // The arrow is kept on the map, even when it points off it.
-  ahead = at + along * 1.65
+  ahead = @at + along * 1.65
   middle = point(ahead.x.clamp(1.0, F64(columns - 1)), ahead.y.clamp(1.0, F64(rows - 1)))
   tip = middle + along * 0.75
   strokes: List<List<Point>> = [
-    corners.map(((x, y)) => at + point(x, y)),
+    corners.map(((x, y)) => @at + point(x, y)),
     [middle - along * 0.75, tip],
     [tip - (along + across) * 0.55, tip, tip - (along - across) * 0.55],
   ]

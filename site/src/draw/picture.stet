@@ -3,7 +3,6 @@ import browser
 import ../rules/grid { columns, rows }
 import ../rules/grounds
 import ../rules/guest { Guest }
-import ./broom
 import ./daylight
 import ./figures
 import ./ground
@@ -61,14 +60,14 @@ pub fn Picture.draw(edit self, scene: Scene, seconds: F64) {
   @dust.draw(@pen, scene.air, scene.strength)
   daylight.draw(@pen, scene.hour, scene.beds_taken)
   if scene.sign is some(door) { figures.draw_sign(@pen, door) }
-  if scene.broom is some(at) { broom.draw(@pen, at, scene.thrown_to, @age) }
+
+  // A plea is drawn over the broom, and the broom's aim over the plea.
+  scene.broom?.draw(@pen, @age)
   for (guest, plea) in scene.pleas {
     figures.draw_plea(@pen, guest, plea, figures.position(guest, scene.since_tick))
   }
 
-  if scene.broom is some(at) and scene.broom_points is some(toward) {
-    broom.draw_aim(@pen, at, toward)
-  }
+  scene.broom?.draw_aim(@pen)
 }
 
 fn Picture.paint_dunes(edit self, scene: Scene) {

@@ -2,12 +2,12 @@
 import ../rules/airflow { Airflow }
 import ../rules/calendar
 import ../rules/fences { Fence, FenceId }
-import ../rules/grid { Direction, Point }
 import ../rules/grounds { Door }
 import ../rules/guest { Guest }
 import ../rules/news { Plea, plea_of, pleading_guests, should_plead }
 import ../rules/season { Season }
 import ../rules/weather { Strength }
+import ./broom { Pose }
 
 pub data Scene {
   depths: List<Int>,
@@ -26,11 +26,7 @@ pub data Scene {
   highlighted: FenceId? = none,
   // Where the player is holding a fence that has no room there.
   refused: Fence? = none,
-  broom: Point? = none,
-  // Which way the broom points, if it's the keys that hold it.
-  broom_points: Direction? = none,
-  // Where the sand that's being swept comes down.
-  thrown_to: Point? = none,
+  broom: Pose? = none,
   // The dunes take about this many seconds to catch up with their depths.
   lag: F64 = 0.4,
 }

@@ -2,6 +2,7 @@
 import browser
 import ../time_lapse
 import ../rules/news { news_of }
+import ../draw/broom { Pose }
 import ../draw/picture { Picture }
 import ../draw/scene { Scene }
 import ../game
@@ -126,15 +127,10 @@ fn scene_now() -> Scene {
     scene.refused = carry.wanted
   }
 
-  if hands.hold is :sweeping(stroke) {
-    scene.broom = stroke.at
-    scene.thrown_to = stroke.landed.map(cell => center_of(cell))
-  }
-
-  if hands.aim is some(aim) {
-    scene.broom = center_of(aim.at)
-    scene.broom_points = aim.toward
-    scene.thrown_to = hands.landed.map(cell => center_of(cell))
+  scene.broom = match hands.hold {
+    :sweeping(stroke) => Pose { at: stroke.at, landed: stroke.landed }
+    :aiming(aim) => Pose { at: center_of(aim.at), aim: aim.toward, landed: hands.landed }
+    else => none
   }
 
   scene
