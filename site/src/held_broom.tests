@@ -3,7 +3,7 @@ import test_tabs { BrowserTab, TestColor, css, wait }
 import ./left_alone { SpareTime }
 import ./playing { Busy, clock, open_paused, open_season, play_until_shut_in, point_at_cell }
 import ./rules/grid { column_of, row_of }
-import ./rules/helpers { at }
+import ./rules/helpers { at, played_to }
 import ./rules/news { pleading_guest }
 import ./rules/season { Season }
 
@@ -38,12 +38,6 @@ fn sound_row(tab: BrowserTab, length: Int) -> List<Int> {
   depths
 }
 
-fn season_at(tick: Int) -> Season {
-  var season = Season(1)
-  while season.tick < tick { season.advance() }
-  season
-}
-
 test "B starts at Sister Oda, R turns the broom, S sweeps one slab and Escape puts it down" {
   set_time_limit(3m)
   tab = open_season(1)
@@ -57,7 +51,7 @@ test "B starts at Sister Oda, R turns the broom, S sweeps one slab and Escape pu
   for key in ["escape", "s"] { tab.press(key) }
   expect strength(tab) == "29 slabs" and heard(tab) == ""
 
-  var model = season_at(1965)
+  var model = played_to(Season(1), 1965)
   unswept = copy model.sand.depths
   model.sweep(at(30, 20), :east)
   changed = List
@@ -81,7 +75,7 @@ test "the broom starts on whoever is pleading, and points down that day's wind" 
   expect clock(tab) == "Day 7, 08:00"
   expect tab.texts(css(".notices .urgent"))[0].ends_with("“I can't get to the well!”")
 
-  model = season_at(2925)
+  model = played_to(Season(1), 2925)
   guest = pleading_guest(model) else panic("nobody is stuck")
   (column, row, depth) = (column_of(guest.at), row_of(guest.at), model.sand.depths[guest.at])
   expect guest.stay.door == :blue
@@ -108,8 +102,7 @@ test "S does what a pointer does, on sand, beside it, on bare ground and at the 
   move_by(by_pointer, -4, -17)
   move_by(by_keys, -4, 3)
   swept = sound_row(by_keys, 10)
-  expect swept == sound_row(by_pointer, 10)
-    and swept != season_at(0).sand.depths[at(26, 3)..at(36, 3)]
+  expect swept == sound_row(by_pointer, 10) and swept != Season(1).sand.depths[at(26, 3)..at(36, 3)]
 }
 
 test "the broom stops at the edges, a held R turns it once, and a held S sweeps until it's spent" {

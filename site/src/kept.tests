@@ -9,7 +9,7 @@ fn figure(tab: BrowserTab, label: Str) -> Text {
   tab.texts(css("dl div", showing: label)).join("").replace("{label} ", "")
 }
 
-test "a best score from before seasons were kept is still the most, and belongs to no season" {
+test "a best score that was saved with no season is still the most, and is in no season's row" {
   set_time_limit(5m)
   tab = open_season(1)
   tab.store(:local, "best-stars", "150")

@@ -3,7 +3,6 @@ import json
 import test_tabs { BrowserTab, TestColor, css, open_blank_tab, wait }
 import ./left_alone { SpareTime }
 import ./rules/finishes { Finish }
-import ./rules/season { Season }
 
 // In a test, the inn left alone takes ten seconds to work out, so those that aren't about it put it
 // off. The page asks again every five seconds, and by default it's refused for a day.
@@ -73,13 +72,6 @@ pub fn play_until_shut_in(tab: BrowserTab) {
   wait(65500ms)
   tab.click("Pause")
   expect clock(tab) == "Day 5, 08:00"
-}
-
-// The same season by the rules alone, for a page to be compared with.
-pub fn season_after(number: Int, seconds: Int) -> Season {
-  var season = Season(number)
-  for _ in 0..seconds * 10 { season.advance() }
-  season
 }
 
 // Chooses a fence by its key, and moves it north.

@@ -1,4 +1,6 @@
-test "left alone, seasons 1, 5, 7 and 31 win what the owner says that they do" {
+import ./rules/helpers { played_until }
+
+test "left alone, seasons 1, 5, 7 and 31 win 90, 105, 68 and 148 stars" {
   set_time_limit(3m)
   for (number, stars) in [(1, 90), (5, 105), (7, 68), (31, 148)] {
     inn = Untouched(number)
@@ -12,7 +14,7 @@ test "each picture is that of the same season at its half hour, and the last is 
   frames = Untouched(1).frames
   var season = Season(1)
   for place in 0..frames.size + 2 {
-    while season.tick < place * 10 and not season.is_over() { season.advance() }
+    season = played_until(season, it => it.tick == place * 10 or it.is_over())
     frame = film.frame_at(frames, place) else panic("no picture")
     expect frame.tick == season.tick and frame.scene.depths == season.sand.depths
     expect frame.scene.fences == Season(1).fences.all

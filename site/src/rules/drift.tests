@@ -1,9 +1,7 @@
 import ./fences { Fence }
 import ./grid { Point, center_of, point }
 import ./grounds
-import ./helpers { at }
-
-fn heap(cell: Cell, slabs: Int) -> Sand { Sand(grounds.walls, List.filled(slabs, cell)) }
+import ./helpers { at, heap }
 
 fn blown(take sand: Sand, air: Airflow, rounds: Int) -> Sand {
   var rng = random.new(1)

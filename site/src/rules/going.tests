@@ -1,4 +1,4 @@
-import ./helpers { at }
+import ./helpers { at, heap }
 
 test "paving is easier than open ground, and each slab makes either harder" {
   (road, open) = (at(4, 31), at(10, 5))
@@ -12,6 +12,4 @@ test "a diagonal step costs more than a straight one" {
   expect terrain.step(at(10, 5), :south_east)?.effort == 70
 }
 
-fn going_on(cell: Cell, slabs: Int) -> Int? {
-  try terrain_of(Sand(grounds.walls, List.filled(slabs, cell)), []).going[cell]
-}
+fn going_on(cell: Cell, slabs: Int) -> Int? { try terrain_of(heap(cell, slabs), []).going[cell] }

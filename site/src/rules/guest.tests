@@ -1,10 +1,8 @@
 import ./fences { Fence }
 import ./going { terrain_of }
-import ./helpers { at }
+import ./helpers { at, heap }
 
 const bare = Sand(grounds.walls)
-
-fn heaped(cell: Cell, slabs: Int) -> Sand { Sand(grounds.walls, List.filled(slabs, cell)) }
 
 // Lets a guest go about their business in sand that keeps still, and returns the cells they stood
 // in.
@@ -38,7 +36,7 @@ test "on a clear day a guest keeps to the road, sleeps, drinks and leaves" {
 
 test "a guest goes round a dune on the road, and remembers it" {
   var guest = Guest(0, Gate.west.cell, 900)
-  dune = heaped(at(10, 31), 250)
+  dune = heap(at(10, 31), 250)
   trail = walk_for(edit guest, 300, dune)
   expect guest.stage == :asleep(:blue) and guest.stay.rough_steps >= 8
   expect trail.all(cell => dune.depths[cell] <= 3)
@@ -46,14 +44,14 @@ test "a guest goes round a dune on the road, and remembers it" {
 
 test "a guest passes a door that's buried or full, and takes the next" {
   var first = Guest(0, Gate.west.cell, 900), second = Guest(1, Gate.west.cell, 900)
-  walk_for(edit first, 300, heaped(Door.blue.step, 40))
+  walk_for(edit first, 300, heap(Door.blue.step, 40))
   walk_for(edit second, 300, bare, doors: [:green])
   expect first.stage == :asleep(:red) and second.stage == :asleep(:green)
 }
 
 test "a guest with no way in waits six seconds, and then turns back" {
   var guest = Guest(0, Gate.east.cell, 900)
-  blocked = heaped(Door.red.step, 40)
+  blocked = heap(Door.red.step, 40)
   walk_for(edit guest, 60, blocked, doors: [:red])
   expect guest.stage == :arriving
   walk_for(edit guest, 5, blocked, doors: [:red])
@@ -62,7 +60,7 @@ test "a guest with no way in waits six seconds, and then turns back" {
 
 test "a door that's dug out at the last moment saves the booking" {
   var guest = Guest(0, Gate.east.cell, 900)
-  walk_for(edit guest, 60, heaped(Door.red.step, 40), doors: [:red])
+  walk_for(edit guest, 60, heap(Door.red.step, 40), doors: [:red])
   walk_for(edit guest, 200, bare, doors: [:red])
   expect guest.stage == :asleep(:red) and not guest.stay.has_turned_back
 }
@@ -79,13 +77,13 @@ test "fences can shut a guest out too" {
 
 test "a buried well sends a guest away thirsty" {
   var guest = Guest(0, Gate.east.cell, 100)
-  walk_for(edit guest, 600, heaped(grounds.well_step, 60), doors: [:red])
+  walk_for(edit guest, 600, heap(grounds.well_step, 60), doors: [:red])
   expect guest.stage == :gone and guest.stay.door == :red
   expect not guest.stay.has_had_water and not guest.stay.has_turned_back
 }
 
 test "a guest only remembers being shut in if they still are when they give up on water" {
-  (door, well) = (heaped(Door.red.step, 60), heaped(grounds.well_step, 60))
+  (door, well) = (heap(Door.red.step, 60), heap(grounds.well_step, 60))
   for (first, last, was_shut_in) in [(door, door, true), (door, well, false), (well, well, false)] {
     var guest = Guest(0, Door.red.step, 0)
     walk_for(edit guest, 90, first)
@@ -99,16 +97,16 @@ test "a guest only remembers being shut in if they still are when they give up o
 test "a sleeper only minds their own door being buried" {
   var guest = Guest(0, Gate.west.cell, 900)
   walk_for(edit guest, 150, bare)
-  walk_for(edit guest, 5, heaped(Door.red.step, 40))
+  walk_for(edit guest, 5, heap(Door.red.step, 40))
   expect guest.stay.ticks_buried == 0
-  walk_for(edit guest, 5, heaped(Door.blue.step, 40))
+  walk_for(edit guest, 5, heap(Door.blue.step, 40))
   expect guest.stay.ticks_buried == 5
 }
 
 test "a traveler comes round a dune that has buried the road's end" {
   expect way_in(:west, terrain_of(bare, []), Door.all) == Gate.west.cell
 
-  dune = heaped(Gate.west.cell, 150)
+  dune = heap(Gate.west.cell, 150)
   start = way_in(:west, terrain_of(dune, []), Door.all)
   expect grid.column_of(start) == 0 and dune.depths[start] <= 3
   expect 3 <= (grid.row_of(start) - 31).abs() <= 6
@@ -142,14 +140,14 @@ test "a guest waits for exactly three hours, and remembers all of it" {
 test "sand two slabs deep on a path makes a rough step, and one slab doesn't" {
   for slabs, rough_steps in [0, 0, 1] {
     var guest = Guest(0, at(30, 24), 900)
-    walk_for(edit guest, 60, heaped(Door.red.step, slabs), doors: [:red])
+    walk_for(edit guest, 60, heap(Door.red.step, slabs), doors: [:red])
     expect guest.stay == Stay { door: :red, rough_steps }
   }
 }
 
 test "a sleeper doesn't mind a door that's only sandy" {
   var guest = Guest(0, Door.red.step, 900)
-  (sandy, buried) = (heaped(Door.red.step, 8), heaped(Door.red.step, 16))
+  (sandy, buried) = (heap(Door.red.step, 8), heap(Door.red.step, 16))
   expect sandy.depths[Door.red.step] == 3 and buried.depths[Door.red.step] == 4
   walk_for(edit guest, 10, sandy)
   expect guest.stage == :asleep(:red) and guest.stay.ticks_buried == 0
@@ -253,7 +251,7 @@ test "a guest who has reached the step still goes next door, and comes back if t
 }
 
 test "a guest takes the sign's door without waiting, if the others are full or out of reach" {
-  cases: List<(Sand, List<Door>)> = [(bare, [:blue]), (heaped(Door.red.step, 40), [:blue, :red])]
+  cases: List<(Sand, List<Door>)> = [(bare, [:blue]), (heap(Door.red.step, 40), [:blue, :red])]
   for (sand, doors) in cases {
     var guest = Guest(0, Gate.west.cell, 900)
     walk_for(edit guest, 200, sand, doors: doors, sign: :blue)
@@ -263,7 +261,7 @@ test "a guest takes the sign's door without waiting, if the others are full or o
 
 test "a guest who was falling back on the sign's door heeds it once another is dug out" {
   var guest = Guest(0, Gate.west.cell, 900)
-  walk_for(edit guest, 50, heaped(Door.red.step, 40), doors: [:blue, :red], sign: :blue)
+  walk_for(edit guest, 50, heap(Door.red.step, 40), doors: [:blue, :red], sign: :blue)
   expect guest.stage == :arriving and grid.column_of(guest.at) > 15
   walk_for(edit guest, 150, bare, doors: [:blue, :red], sign: :blue)
   expect guest.stage == :asleep(:red)

@@ -2,12 +2,11 @@ import ./fences { Fence }
 import ./grounds
 import ./guest { Stay }
 import ./guest_book
-import ./helpers { at }
+import ./helpers { at, played_to, played_until }
 import ./remarks
 
 test "tomorrow's wind is announced from ten at night until dawn" {
-  var season = Season(1)
-  while season.tick < calendar.tick_at(0, 22) - 1 { season.advance() }
+  var season = played_to(Season(1), calendar.tick_at(0, 22) - 1)
   expect news_of(season) is none
   season.advance()
   expect news_of(season)
@@ -15,24 +14,22 @@ test "tomorrow's wind is announced from ten at night until dawn" {
 }
 
 test "a guest who is shut out says so by name" {
-  var season = Season(1)
-  while season.register.guests.is_empty() { season.advance() }
+  var season = played_until(Season(1), it => not it.register.guests.is_empty())
 
   // Two slanting fences close off the end of the road that the first guest is on.
   expect season.move_fence(1, Fence { middle: at(3, 28), along: :south_east })
   expect season.move_fence(2, Fence { middle: at(3, 35), along: :south_west })
-  for _ in 0..10 { season.advance() }
+  season = played_to(season, season.tick + 10)
   expect news_of(season)
     == News { text: "Tariq, tax collector: “I can't get to a free bed!”", is_urgent: true }
 }
 
 test "a plea stops when a fence opens the way, and returns when it's shut, with the clock stopped" {
-  var season = Season(1)
-  while season.register.guests.is_empty() { season.advance() }
+  var season = played_until(Season(1), it => not it.register.guests.is_empty())
   shut = Fence { middle: at(3, 28), along: :south_east }
   expect season.move_fence(1, shut)
   expect season.move_fence(2, Fence { middle: at(3, 35), along: :south_west })
-  for _ in 0..10 { season.advance() }
+  season = played_to(season, season.tick + 10)
   plea = news_of(season) else panic("nobody is stuck")
 
   expect season.move_fence(1, Fence { ..shut, middle: at(19, 35) })
@@ -42,8 +39,7 @@ test "a plea stops when a fence opens the way, and returns when it's shut, with 
 }
 
 test "a buried door is news while someone sleeps behind it" {
-  var season = Season(7)
-  while news_of(season)?.is_urgent != true { season.advance() }
+  season = played_until(Season(7), it => news_of(it)?.is_urgent == true)
   buried = grounds.Door.all.filter(door => season.sand.depths[door.step] >= 4)
   door = buried.first_where(door => season.register.sleepers(door) > 0) else panic("no such door")
   expect news_of(season)?.text == "Sand is getting under the {door.name} door, into the beds!"
@@ -59,20 +55,18 @@ test "a guest who is stuck says what they can't get to" {
 
 test "no wind is announced on the last night" {
   set_time_limit(2m)
-  var season = Season(5)
-  while season.tick < calendar.tick_at(6, 22) { season.advance() }
+  season = played_to(Season(5), calendar.tick_at(6, 22))
   expect news_of(season) is none
 }
 
 test "Sister Oda, behind ten slabs at the red door, says so, and she and Kofi write about it" {
   set_time_limit(2m)
-  var season = Season(1)
-  while season.tick < calendar.tick_at(4, 8) { season.advance() }
+  var season = played_to(Season(1), calendar.tick_at(4, 8))
   expect season.sand.depths[grounds.Door.red.step] == 10
   expect news_of(season)?.text == "Sister Oda: “I can't get out of the red door!”"
 
   // Two days on, the guests by the blue door can take a step, and it's the well that's buried.
-  while season.tick < calendar.tick_at(6, 8) { season.advance() }
+  season = played_to(season, calendar.tick_at(6, 8))
   expect season.sand.depths[grounds.well_step] == 5
   expect pleading_guests(season).map(guest => (guest.stay.door, plea_of(guest, season)))
     == [(some(:blue), :well), (some(:blue), :well)]
@@ -106,8 +100,7 @@ fn sweep_step(edit season: Season, door: Door) {
 
 test "Wren, who's dug out but still can't reach the well, goes on pleading for that" {
   set_time_limit(2m)
-  var season = Season(2)
-  while season.tick < 1940 { season.advance() }
+  var season = played_to(Season(2), 1940)
   expect news_of(season)?.text == "Wren, bird counter: “I can't get out of the blue door!”"
   sweep_step(edit season, :blue)
   expect news_of(season)?.text == "Wren, bird counter: “I can't get to the well!”"

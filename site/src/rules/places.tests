@@ -2,7 +2,7 @@ import random
 import ./fences { Fence }
 import ./going { terrain_of }
 import ./grid { Direction, column_of }
-import ./helpers { at }
+import ./helpers { at, played_to }
 import ./season { Season }
 
 fn depths(slabs: [Cell]) -> List<Int> {
@@ -29,8 +29,7 @@ test "while the road is fenced, its depth is that of the sand alone" {
 }
 
 test "at noon on season 1's second day, the road's button starts on the drift that cuts it" {
-  var season = Season(1)
-  while season.tick < 600 { season.advance() }
+  season = played_to(Season(1), 600)
   spot = Place.road.spot(season.sand, season.fences)
   expect season.sand.depths[spot] == 4 and column_of(spot) is 35 | 36
 }

@@ -1,15 +1,10 @@
 import ./calendar { tick_at }
 import ./guest_book
-import ./helpers { at }
+import ./helpers { at, played_to, played_to_the_end }
 import ./register { Departure }
 
-fn after(take season: Season, ticks: Int) -> Season {
-  for _ in 0..ticks { season.advance() }
-  season
-}
-
 test "a season's number decides its weather" {
-  expect after(Season(5), 20).sand == after(Season(5), 20).sand
+  expect played_to(Season(5), 20).sand == played_to(Season(5), 20).sand
   expect Season(5).forecast != Season(6).forecast
 }
 
@@ -19,16 +14,16 @@ test "the airflow follows the fences, and the wind at dawn" {
   expect season.move_fence(0, Fence { middle: at(10, 5), along: :south })
   expect season.air.speeds[at(13, 5)] == 0.15
 
-  evening = after(season, ticks_per_day - 1)
+  evening = played_to(season, ticks_per_day - 1)
   expect evening.air.toward == :east
-  dawn = after(evening, 1)
+  dawn = played_to(evening, ticks_per_day)
   expect dawn.air == Airflow(dawn.forecast[1].toward, dawn.fences.all)
 }
 
 test "the innkeeper gets their strength back as the season goes on" {
   var season = Season(1)
   for _ in 0..12 { season.sweep(at(9, 7), :east) }
-  expect season.broom.strength == 18 and after(season, 60).broom.strength == 28
+  expect season.broom.strength == 18 and played_to(season, 60).broom.strength == 28
 }
 
 test "a guest walks round a fence that the player has put across the road" {
@@ -48,14 +43,15 @@ test "a guest walks round a fence that the player has put across the road" {
 
 test "each day brings in its own haze and dunes" {
   // A breeze has one slab of haze in each tick and two dunes, and a stiff wind has two and three.
-  second_dawn = after(Season(1), 480)
+  second_dawn = played_to(Season(1), 480)
   expect second_dawn.sand.blown_in == 480 + 2 * 360
-  expect after(second_dawn, 480).sand.blown_in - second_dawn.sand.blown_in == 2 * 480 + 3 * 360
+  expect played_to(second_dawn, 2 * 480).sand.blown_in - second_dawn.sand.blown_in
+    == 2 * 480 + 3 * 360
 }
 
 test "in season 92, six guests who lose both ends of the road keep walking" {
   set_time_limit(2m)
-  var season = after(Season(92), calendar.tick_at(6, 14))
+  var season = played_to(Season(92), calendar.tick_at(6, 14))
   leaving = season.register.guests.filter(guest => guest.stage == :leaving).map(guest => guest.id)
   expect leaving.size == 6
 
@@ -94,7 +90,7 @@ fn checksum(take season: Season) -> Int {
   sum
 }
 
-test "a season goes step for step as it did before there was a sign" {
+test "a season that's left alone goes step for step as recorded" {
   set_time_limit(3m)
   expect [1, 7, 47, 92].map(number => checksum(Season(number)))
     == [369829389, 166509416, 403599737, 845326316]
@@ -102,7 +98,7 @@ test "a season goes step for step as it did before there was a sign" {
 
 test "a season with a fence moved, the sign hung and sand swept goes step for step as recorded" {
   set_time_limit(3m)
-  var season = after(Season(6), 500)
+  var season = played_to(Season(6), 500)
   expect season.move_fence(2, Fence { middle: at(30, 27), along: :east })
   season.hang_sign(:green)
   for _ in 0..5 { season.sweep(Door.red.step, season.air.toward) }
@@ -110,14 +106,14 @@ test "a season with a fence moved, the sign hung and sand swept goes step for st
 }
 
 // Each move is a tick, and the door that the sign is then hung on.
-fn play_with_sign(number: Int, moves: [(Int, Door?)], until: Int = 9 * ticks_per_day) -> Season {
+fn with_sign_moved(number: Int, moves: [(Int, Door?)]) -> Season {
   var season = Season(number)
   for (tick, door) in moves {
-    season = after(season, tick - season.tick)
+    season = played_to(season, tick)
     season.hang_sign(door)
   }
 
-  after(season, until - season.tick)
+  season
 }
 
 fn departure_of(season: Season, name: Str) -> Departure {
@@ -128,11 +124,11 @@ fn departure_of(season: Season, name: Str) -> Departure {
 
 // Where Tariq, Mei and Captain Dray sleep in season 1.
 fn first_beds(moves: [(Int, Door?)]) -> List<Door?> {
-  season = play_with_sign(1, moves, until: tick_at(2, 6))
+  season = played_to(with_sign_moved(1, moves), tick_at(2, 6))
   ["Tariq", "Mei", "Captain Dray"].map(name => departure_of(season, name).stay.door)
 }
 
-// The clock shows only the hour, so each of the ticket's times is tried early, midway and late.
+// The clock shows only the hour, so each move is tried early, midway and late in its hour.
 const within_the_hour = [0, 9, 19]
 
 test "a sign on the blue door sends its guests to the red, even one who's already on the road" {
@@ -154,10 +150,10 @@ test "moving the sign from the blue door to the green brings Tariq back, and sen
 
 test "a guest who's in bed when the sign goes up stays the night, and comes out under it" {
   set_time_limit(3m)
-  undisturbed = departure_of(play_with_sign(1, [], until: tick_at(2, 6)), "Tariq")
+  undisturbed = departure_of(played_to(Season(1), tick_at(2, 6)), "Tariq")
   for late in within_the_hour {
     moves: List<(Int, Door?)> = [(tick_at(0, 13) + late, :blue), (tick_at(1, 8) + late, none)]
-    season = play_with_sign(1, moves, until: tick_at(2, 6))
+    season = played_to(with_sign_moved(1, moves), tick_at(2, 6))
     tariq = departure_of(season, "Tariq")
     expect tariq == undisturbed and tariq.stay.door == :blue and tariq.stay.has_had_water
     expect calendar.label(tariq.tick) == "Day 2, 15:00" and guest_book.stars_for(tariq.stay) == 5
@@ -167,10 +163,11 @@ test "a guest who's in bed when the sign goes up stays the night, and comes out 
 
 test "in season 47 the sign saves Noor and Pilar from being shut in at the blue door" {
   set_time_limit(3m)
-  alone = play_with_sign(47, [])
+  alone = played_to_the_end(Season(47))
   expect guest_book.total_stars(alone.register.departures) == 97
   for late in within_the_hour {
-    season = play_with_sign(47, [(tick_at(1, 7) + late, :blue), (tick_at(2, 6) + late, none)])
+    moves: List<(Int, Door?)> = [(tick_at(1, 7) + late, :blue), (tick_at(2, 6) + late, none)]
+    season = played_to_the_end(with_sign_moved(47, moves))
     for name in ["Noor, glassblower", "Pilar, beekeeper"] {
       stay = departure_of(season, name).stay
       expect stay.door == :green and guest_book.stars_for(stay) == 5

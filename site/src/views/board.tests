@@ -1,9 +1,12 @@
 import test_tabs { BoundingBox, BrowserTab, TestColor, css, wait }
 import ../left_alone { SpareTime }
 import ../playing {
-  Busy, clock, color_of_cell, open_season, pixel_of, play_until, play_until_shut_in, season_after,
+  Busy, clock, color_of_cell, open_season, pixel_of, play_until, play_until_shut_in,
 }
+import ../rules/calendar { ticks_per_second }
 import ../rules/grid { Cell, Direction, column_of, neighbor, row_of }
+import ../rules/helpers { played_to }
+import ../rules/season { Season }
 
 with test_tabs, SpareTime = Busy {}
 
@@ -30,7 +33,7 @@ test "dunes, bare ground and guests are drawn where the rules have them" {
   tab = open_calm()
   play_until(tab, 16)
   wait(3s)
-  model = season_after(1, 16)
+  model = played_to(Season(1), 16 * ticks_per_second)
 
   // Nothing but sand and ground is in these rows.
   cells = List<Cell>.filled_by(120, index => 120 + index * 3)

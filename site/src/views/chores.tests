@@ -1,10 +1,12 @@
 import test_tabs { BrowserTab, css, role, wait }
 import ../left_alone { SpareTime }
 import ../playing {
-  Busy, clock, color_of_cell, move_north, play_until, season_after, open_paused, open_season,
-  point_at_cell,
+  Busy, clock, color_of_cell, move_north, play_until, open_paused, open_season, point_at_cell,
 }
+import ../rules/calendar { ticks_per_second }
+import ../rules/helpers { played_to }
 import ../rules/places { Place }
+import ../rules/season { Season }
 
 with test_tabs, SpareTime = Busy {}
 
@@ -47,7 +49,7 @@ test "each place shows its own depth and beds, and its button sweeps five slabs 
   set_time_limit(2m)
   tab = open_season(1)
   play_until(tab, 20)
-  depths = season_after(1, 20).sand.depths
+  depths = played_to(Season(1), 20 * ticks_per_second).sand.depths
   expect [depths[19 * 60 + 19], depths[20 * 60 + 30], depths[19 * 60 + 41]] == [0, 3, 0]
   expect tab.texts(css(".cover small")) == ["0 deep", "3 deep", "0 deep", "0 deep", "4 deep"]
   expect tab.texts(css(".cover span")) == ["Clear", "Sandy", "Clear", "Clear", "Buried"]
@@ -80,7 +82,7 @@ test "the road reads Buried when every way along it crosses deep sand" {
   play_until(tab, 60)
   expect clock(tab) == "Day 2, 12:00" and road(tab) == ["Buried", "4 deep"]
 
-  var model = season_after(1, 60)
+  var model = played_to(Season(1), 60 * ticks_per_second)
   for _ in 0..5 {
     model.sweep(Place.road.spot(model.sand, model.fences), model.air.toward)
   }

@@ -2,9 +2,11 @@ import test_tabs { BrowserTab, css, wait }
 import ../left_alone { SpareTime }
 import ../playing {
   Busy, clock, color_of_cell, hurry_to_the_end, move_north, open_season, point_at_cell,
-  season_after,
 }
+import ../rules/calendar { ticks_per_second }
 import ../rules/guest_book { name_of, stars_for }
+import ../rules/helpers { played_to, played_to_the_end }
+import ../rules/season { Season }
 
 with test_tabs
 
@@ -15,7 +17,7 @@ test "a whole season ends with its totals, its guest book and a time-lapse" {
   tab.click("Open the inn")
   tab.click("Hurry")
   wait(30s)
-  so_far = season_after(7, 90).register.departures
+  so_far = played_to(Season(7), 90 * ticks_per_second).register.departures
   expect tab.texts(css(".score"))
     == ["★ {so_far.sum(it => stars_for(it.stay))} of {so_far.size * 5}"]
   expect tab.texts(css("cite")) == so_far.reversed().map(it => name_of(it.id, 7))
@@ -27,7 +29,7 @@ test "a whole season ends with its totals, its guest book and a time-lapse" {
   expect not tab.has_text(css("#broom-place"), "Broom")
 
   // The page has to agree with the same season played by the rules alone.
-  model = season_after(7, 500)
+  model = played_to_the_end(Season(7))
   stays = model.register.departures.map(it => it.stay)
   (stars, turned_back) = (stays.sum(stars_for), stays.count(it => it.has_turned_back))
   expect 58 <= stars <= 90 and turned_back > 0

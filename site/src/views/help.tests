@@ -1,7 +1,9 @@
 import test_tabs { css }
 import ../left_alone { SpareTime }
-import ../playing { Busy, open_season, season_after }
+import ../playing { Busy, open_season }
 import ../rules/guest_book { grievances, stars_for }
+import ../rules/helpers { played_to_the_end }
+import ../rules/season { Season }
 
 with test_tabs, SpareTime = Busy {}
 
@@ -14,7 +16,7 @@ test "each figure in the help is the least that its grievance really costs a gue
 
   // In this season, each grievance comes to someone who has no other that they could have been
   // spared.
-  stays = season_after(7, 500).register.departures.map(it => it.stay)
+  stays = played_to_the_end(Season(7)).register.departures.map(it => it.stay)
   for index, grievance in Grievance.all {
     best = stays.filter(stay => grievances(stay).has(grievance)).map(stars_for).max()
       else panic("nobody had that grievance")

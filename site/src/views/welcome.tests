@@ -1,7 +1,9 @@
 import test_tabs { BrowserTab, css, wait }
 import ../left_alone { SpareTime }
-import ../playing { Busy, clock, open_season, season_after }
+import ../playing { Busy, clock, open_season }
 import ../rules/guest_book { total_stars }
+import ../rules/helpers { played_to_the_end }
+import ../rules/season { Season }
 
 with test_tabs
 
@@ -31,7 +33,7 @@ test "after several quick presses of Other winds, the only figure is that of the
 
   wait(1s)
   number = tab.address().strip_prefix("/?season=")?.to_int() else panic("no season")
-  stars = total_stars(season_after(number, 500).register.departures)
+  stars = total_stars(played_to_the_end(Season(number)).register.departures)
   expect stars != 90 and to_beat(tab) == ["Left alone, this inn wins {stars} stars of 165."]
 }
 
