@@ -1,6 +1,6 @@
 import test_tabs { BoundingBox, BrowserTab, css, open_tab, role, wait }
 import ./left_alone { SpareTime }
-import ./playing { Busy, clock, color_of_cell, open_paused, open_season }
+import ./playing { Busy, clock, color_of_cell, open_paused, open_season, reload }
 
 with test_tabs, SpareTime = Busy {}
 
@@ -186,10 +186,9 @@ test "a reload asks first once the inn is open, paused or not, and restarting on
   expect tab.browser_messages() == []
 
   tab.click("Open the inn")
-  tab.reload()
+  reload(tab)
   expect tab.browser_messages() == ["Leave site?"]
 
-  tab.set_frame_rate(4)
   tab.click("Open the inn")
   tab.click("Hurry")
   wait(17s)

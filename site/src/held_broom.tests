@@ -1,17 +1,15 @@
 // The broom, as the keys hold it.
 import test_tabs { BrowserTab, TestColor, css, wait }
 import ./left_alone { SpareTime }
-import ./playing { Busy, clock, open_paused, open_season, play_until_shut_in, point_at_cell }
+import ./playing {
+  Busy, clock, heard, open_paused, open_season, play_until_shut_in, point_at_cell, strength,
+}
 import ./rules/grid { column_of, row_of }
 import ./rules/helpers { at, played_to }
 import ./rules/news { pleading_guest }
 import ./rules/season { Season }
 
 with test_tabs, SpareTime = Busy {}
-
-fn heard(tab: BrowserTab) -> Text { tab.texts(css("#broom-place")).join("") }
-
-fn strength(tab: BrowserTab) -> Text { tab.texts(css(".broom output")).join("") }
 
 fn hold(tab: BrowserTab, key: Str, times: Int) {
   if times <= 0 { return }
@@ -159,16 +157,6 @@ test "a press on the map or a restart puts the broom down, but opening, pausing 
   expect heard(tab) != ""
   tab.click("Restart the season")
   tab.click("Start over")
-  expect heard(tab) == ""
-}
-
-test "one Escape puts the broom down, even while a tooltip shows" {
-  set_time_limit(2m)
-  tab = open_paused()
-  tab.press("b")
-  wait(1s)
-  expect tab.count(css("[role=tooltip]")) == 1
-  tab.press("escape")
   expect heard(tab) == ""
 }
 

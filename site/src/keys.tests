@@ -1,7 +1,7 @@
 // Escape, with each thing that can be in hand and each thing that could take the key first.
 import test_tabs { BrowserTab, css, role, wait }
 import ./left_alone { SpareTime }
-import ./playing { Busy, open_paused, open_season, point_at_cell }
+import ./playing { Busy, heard, open_paused, open_season, point_at_cell }
 
 with test_tabs, SpareTime = Busy {}
 
@@ -22,8 +22,7 @@ fn take_hold(tab: BrowserTab, held: Held) {
 // Whatever is still in hand answers to the arrows, or has been carried off.
 fn has_let_go(tab: BrowserTab) -> Bool {
   tab.press("up")
-  tab.texts(css("#broom-place")).join("") == ""
-    and tab.is_visible("Fence 2: column 19, row 36, running east")
+  heard(tab) == "" and tab.is_visible("Fence 2: column 19, row 36, running east")
 }
 
 const buttons = ["Tomorrow's wind", "Hurry", "Sign: Red door", "Sweep: Well"]

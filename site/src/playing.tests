@@ -31,6 +31,14 @@ pub fn reload(tab: BrowserTab) {
   wait(1s)
 }
 
+// With less motion, no streak of dust can cross a pixel that's being read.
+pub fn open_calm(number: Int = 1) -> BrowserTab {
+  tab = open_season(number)
+  tab.set_reduced_motion(true)
+  reload(tab)
+  tab
+}
+
 // Opens the inn and stops the clock at once, so that only the broom moves sand.
 pub fn open_paused() -> BrowserTab {
   tab = open_season(1)
@@ -40,6 +48,11 @@ pub fn open_paused() -> BrowserTab {
 }
 
 pub fn clock(tab: BrowserTab) -> Text { tab.texts(css(".now strong")).join("") }
+
+pub fn strength(tab: BrowserTab) -> Text { tab.texts(css(".broom output")).join("") }
+
+// What a screen reader is told of the broom that the keys hold.
+pub fn heard(tab: BrowserTab) -> Text { tab.texts(css("#broom-place")).join("") }
 
 // Gives the middle of a cell in the canvas's pixels.
 pub fn pixel_of(tab: BrowserTab, column: Int, row: Int) -> (F64, F64) {
@@ -80,12 +93,18 @@ pub fn move_north(tab: BrowserTab, fence: Str, rows: Int) {
   for _ in 0..rows { tab.press("up") }
 }
 
+pub fn has_ended(tab: BrowserTab) -> Bool { tab.is_visible("New season") }
+
+pub fn wait_for_the_ending(tab: BrowserTab, between_looks: Duration = 1s) {
+  while not has_ended(tab) { wait(between_looks) }
+}
+
 // Leaves the inn to itself for the rest of the season.
 pub fn hurry_to_the_end(tab: BrowserTab) {
   tab.click("Open the inn")
   tab.click("Hurry")
   wait(110s)
-  while not tab.is_visible("New season") { wait(1s) }
+  wait_for_the_ending(tab)
 }
 
 // Saves a finish as another tab would.

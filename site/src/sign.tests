@@ -2,7 +2,8 @@
 import test_tabs { BoundingBox, BrowserTab, TestColor, css, open_blank_tab, wait }
 import ./left_alone { SpareTime }
 import ./playing {
-  Busy, clock, color_of_cell, open_paused, open_season, play_until_shut_in, point_at_cell,
+  Busy, clock, color_of_cell, heard, open_paused, open_season, play_until_shut_in, point_at_cell,
+  strength, wait_for_the_ending,
 }
 
 with test_tabs, SpareTime = Busy {}
@@ -13,8 +14,8 @@ const doors: List<Text> = ["Blue door", "Red door", "Green door"]
 fn signed(tab: BrowserTab) -> List<Text> {
   rows = doors.filter(door => tab.has_text(css("li.door", showing: door), "Sign is here"))
   expect rows == doors.filter(door => tab.attribute("Sign: {door}", "aria-pressed") == "true")
-  heard = if rows.first() is some(door) { "on the {door.lower_ascii()}" } else { "down" }
-  expect tab.texts(css("#sign-place[aria-live=polite]")) == ["The sign is {heard}."]
+  told = if rows.first() is some(door) { "on the {door.lower_ascii()}" } else { "down" }
+  expect tab.texts(css("#sign-place[aria-live=polite]")) == ["The sign is {told}."]
   rows
 }
 
@@ -46,14 +47,14 @@ test "D and the doors' buttons move the one sign, and taking it down leaves the 
   tab.click("Sign: Green door")
   expect signed(tab) == ["Green door"]
   tab.click("Sign: Green door")
-  expect signed(tab) == [] and tab.texts(css(".broom output")) == ["30 slabs"]
+  expect signed(tab) == [] and strength(tab) == "30 slabs"
 
   tab.click("Resume")
   tab.click("Hurry")
   run_until(tab, "Night 1, 22:00")
   expect free_beds(tab) == [0, 2, 1]
   wait(100s)
-  while not tab.is_visible("New season") { wait(1s) }
+  wait_for_the_ending(tab)
   expect tab.texts(css("hgroup p")) == ["Season 1: 90 stars of 165"]
   expect tab.texts(css(".measures .margin")) == ["level"]
 }
@@ -100,7 +101,7 @@ test "moving the sign leaves a chosen fence, a carried one and a held broom as t
 
   for key in ["b", "down", "r", "d"] { tab.press(key) }
   tab.click("Sign: Red door")
-  expect tab.texts(css("#broom-place")) == ["Broom: column 30, row 21, pointing south-east, 0 deep"]
+  expect heard(tab) == "Broom: column 30, row 21, pointing south-east, 0 deep"
 
   point_at_cell(tab, 41, 36)
   tab.pointer_down()
@@ -189,7 +190,7 @@ test "in season 47 the sign wins eight stars, and the time-lapse shows when it h
   run_until(tab, "Day 3, 06:00")
   tab.click("Sign: Blue door")
   wait(78s)
-  while not tab.is_visible("New season") { wait(1s) }
+  wait_for_the_ending(tab)
   expect tab.texts(css("hgroup p")) == ["Season 47: 105 stars of 165"]
   expect tab.texts(css(".measures dd"))[..2] == ["97", "+8"]
   for name in ["Noor, glassblower", "Pilar, beekeeper"] {
@@ -214,7 +215,7 @@ test "in season 3 a sign that's left on the blue door costs Old Bashir his bed"
   expect signed(tab) == ["Blue door"]
   tab.click("Hurry")
   wait(110s)
-  while not tab.is_visible("New season") { wait(1s) }
+  wait_for_the_ending(tab)
   expect tab.texts(css("hgroup > *")) == ["Season 3: 116 stars of 165", "“A dune with a chimney”"]
   expect tab.texts(css(".measures dd"))[..2] == ["126", "−10"]
   bashir = tab.texts(css(".book li", showing: "Old Bashir")).join("")

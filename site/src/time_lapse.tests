@@ -1,6 +1,9 @@
 import test_tabs { BrowserTab, css, wait }
 import ./left_alone { SpareTime }
-import ./playing { Busy, clock, color_of_cell, hurry_to_the_end, move_north, open_season, reload }
+import ./playing {
+  Busy, clock, color_of_cell, hurry_to_the_end, move_north, open_calm, open_season,
+  wait_for_the_ending,
+}
 
 with test_tabs
 
@@ -70,9 +73,7 @@ test "the time-lapse switches to the inn left alone, at the same moment" {
 test "the last day has no tomorrow's wind, and with less motion the time-lapse waits to be played"
     with SpareTime = Busy {} {
   set_time_limit(10m)
-  tab = open_season(1)
-  tab.set_reduced_motion(true)
-  reload(tab)
+  tab = open_calm()
   tab.click("Open the inn")
   tab.click("Hurry")
   wait(97500ms)
@@ -83,7 +84,7 @@ test "the last day has no tomorrow's wind, and with less motion the time-lapse w
   expect not tab.is_visible("The arrows and shelters are tomorrow's.")
 
   tab.click("Resume")
-  while not tab.is_visible("New season") { wait(1s) }
+  wait_for_the_ending(tab)
   wait(3s)
   expect moment(tab) == "Day 1, 06:00"
   tab.click("Play the time-lapse")

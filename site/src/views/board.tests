@@ -1,7 +1,8 @@
 import test_tabs { BoundingBox, BrowserTab, TestColor, css, wait }
 import ../left_alone { SpareTime }
 import ../playing {
-  Busy, clock, color_of_cell, open_season, pixel_of, play_until, play_until_shut_in,
+  Busy, clock, color_of_cell, heard, open_calm, open_season, pixel_of, play_until,
+  play_until_shut_in,
 }
 import ../rules/calendar { ticks_per_second }
 import ../rules/grid { Cell, Direction, column_of, neighbor, row_of }
@@ -9,15 +10,6 @@ import ../rules/helpers { played_to }
 import ../rules/season { Season }
 
 with test_tabs, SpareTime = Busy {}
-
-// With less motion, no streak of dust can cross the pixel that's being read.
-fn open_calm(number: Int = 1) -> BrowserTab {
-  tab = open_season(number)
-  tab.set_reduced_motion(true)
-  tab.reload()
-  tab.set_frame_rate(4)
-  tab
-}
 
 fn color_at(tab: BrowserTab, cell: Cell, above: Int = 0) -> TestColor {
   (x, y) = pixel_of(tab, column_of(cell), row_of(cell) - above)
@@ -108,7 +100,7 @@ test "once Zahra is dug out, the notice and the broom go to Osei" {
     == ["Osei, piano tuner: “I can't get out of the blue door!”"]
   expect shows_plea(tab, 19, 19) and not shows_plea(tab, 41, 19)
   tab.press("b")
-  expect tab.has_text(css("#broom-place"), "Broom: column 19, row 19,")
+  expect heard(tab).starts_with("Broom: column 19, row 19,")
 }
 
 // Says whether there's wood at each of 21 points, down a line that's `west` of the first fence.

@@ -1,7 +1,8 @@
 import test_tabs { BrowserTab, css, role, wait }
 import ../left_alone { SpareTime }
 import ../playing {
-  Busy, clock, color_of_cell, move_north, play_until, open_paused, open_season, point_at_cell,
+  Busy, clock, color_of_cell, move_north, open_paused, open_season, play_until, point_at_cell,
+  strength, wait_for_the_ending,
 }
 import ../rules/calendar { ticks_per_second }
 import ../rules/helpers { played_to }
@@ -9,8 +10,6 @@ import ../rules/places { Place }
 import ../rules/season { Season }
 
 with test_tabs, SpareTime = Busy {}
-
-fn broom(tab: BrowserTab) -> Text { tab.texts(css(".broom output")).join("") }
 
 test "holding the broom on a dune throws sand the way it's pushed, until the innkeeper tires" {
   set_time_limit(2m)
@@ -21,7 +20,7 @@ test "holding the broom on a dune throws sand the way it's pushed, until the inn
   point_at_cell(tab, 52, 37)
   wait(4s)
   tab.pointer_up()
-  expect broom(tab) == "0 slabs"
+  expect strength(tab) == "0 slabs"
   expect tab.attribute("Sweep: Well", "aria-disabled") == "true"
 
   wait(2s)
@@ -36,13 +35,13 @@ test "a click sweeps one slab, bare ground costs nothing, and letting go stops t
   tab.pointer_down()
   wait(1s)
   tab.pointer_up()
-  expect broom(tab) == "30 slabs"
+  expect strength(tab) == "30 slabs"
 
   point_at_cell(tab, 9, 7)
   tab.pointer_down()
   tab.pointer_up()
   wait(1s)
-  expect broom(tab) == "29 slabs"
+  expect strength(tab) == "29 slabs"
 }
 
 test "each place shows its own depth and beds, and its button sweeps five slabs from it" {
@@ -57,7 +56,7 @@ test "each place shows its own depth and beds, and its button sweeps five slabs 
     == ["1 of 2 beds free", "2 of 2 beds free", "1 of 2 beds free"]
 
   tab.click("Sweep: Red door")
-  expect broom(tab) == "25 slabs"
+  expect strength(tab) == "25 slabs"
   for _ in 0..3 { tab.click("Sweep: Red door") }
   expect tab.texts(css(".cover span"))[1] == "Clear"
 }
@@ -88,7 +87,7 @@ test "the road reads Buried when every way along it crosses deep sand" {
   }
 
   tab.click("Sweep: Road")
-  expect broom(tab) == "25 slabs"
+  expect strength(tab) == "25 slabs"
     and road(tab)[1] == "{Place.road.depth(model.sand, model.fences)} deep"
 }
 
@@ -114,7 +113,7 @@ test "a fence along the road's clear side buries it, and the time-lapse says the
 
   for button in ["Resume", "Hurry"] { tab.click(button) }
   wait(95s)
-  while not tab.is_visible("New season") { wait(1s) }
+  wait_for_the_ending(tab)
   tab.type("Time-lapse", "45")
   expect tab.texts(css("#replayed li")).has("Road: 4 deep")
 }
@@ -138,10 +137,10 @@ test "a row's button takes the first click, at its top or middle, after a rest o
   for each_tab in [tab, direct] { play_until(each_tab, 40) }
   buttons = places.all.map(place => "Sweep: {place.label()}")
   for row in 1..buttons.size {
-    before = broom(tab)
+    before = strength(tab)
     click_after_resting(tab, buttons[row - 1], buttons[row], down)
     direct.click(buttons[row])
-    expect broom(tab) != before and broom(tab) == broom(direct)
+    expect strength(tab) != before and strength(tab) == strength(direct)
     expect tab.texts(css(".cover")) == direct.texts(css(".cover"))
   }
 
@@ -162,5 +161,5 @@ test "sweeping on the welcome spends the broom" {
 
   tab.click("Open the inn")
   tab.click("Pause")
-  expect broom(tab) == "27 slabs"
+  expect strength(tab) == "27 slabs"
 }

@@ -1,7 +1,8 @@
 import test_tabs { BrowserTab, css, wait }
 import ../left_alone { SpareTime }
 import ../playing {
-  Busy, clock, color_of_cell, hurry_to_the_end, move_north, open_season, point_at_cell,
+  Busy, clock, color_of_cell, has_ended, heard, hurry_to_the_end, move_north, open_season,
+  point_at_cell, reload, wait_for_the_ending,
 }
 import ../rules/calendar { ticks_per_second }
 import ../rules/guest_book { name_of, stars_for }
@@ -22,11 +23,11 @@ test "a whole season ends with its totals, its guest book and a time-lapse" {
     == ["★ {so_far.sum(it => stars_for(it.stay))} of {so_far.size * 5}"]
   expect tab.texts(css("cite")) == so_far.reversed().map(it => name_of(it.id, 7))
   wait(80s)
-  expect not tab.is_visible("New season")
+  expect not has_ended(tab)
   tab.press("b")
-  expect tab.has_text(css("#broom-place"), "Broom")
-  while not tab.is_visible("New season") { wait(1s) }
-  expect not tab.has_text(css("#broom-place"), "Broom")
+  expect heard(tab).starts_with("Broom")
+  wait_for_the_ending(tab)
+  expect heard(tab) == ""
 
   // The page has to agree with the same season played by the rules alone.
   model = played_to_the_end(Season(7))
@@ -81,8 +82,7 @@ test "a worse season leaves the best score in place, and a reload at its ending 
   set_time_limit(5m)
   tab = open_season(7)
   tab.store(:local, "best-stars", "150")
-  tab.reload()
-  tab.set_frame_rate(4)
+  reload(tab)
   hurry_to_the_end(tab)
   expect tab.texts(css("hgroup h2")) == ["“Bring your own shovel”"]
   expect tab.stored(:local, "best-stars") == "150" and most_stars_yet(tab) == "150"
@@ -134,7 +134,7 @@ test "no press that was meant for the season can lose its ending, in any size of
   }
 
   tab.focus("Sweep: Road")
-  while not tab.is_visible("New season") { wait(250ms) }
+  wait_for_the_ending(tab, between_looks: 250ms)
 
   // It takes a player a moment to see that it's over.
   wait(1s)
@@ -169,8 +169,7 @@ test "a season is titled by its margin, whether it was better or worse than the 
   hurry_to_the_end(tab)
   expect tab.texts(css("hgroup p")) == ["Season 1: 66 stars of 165"]
   expect title(tab) == "“A dune with a chimney”" and measures(tab) == ["90", "−24", "10", "117"]
-  tab.reload()
-  wait(1s)
+  reload(tab)
   expect tab.is_visible("Your best here: 117.")
   tab.click("Other winds")
   expect tab.texts(css(".to-beat p")) == []
@@ -181,7 +180,7 @@ test "an easy season that nobody touches is level throughout, and earns only the
   tab = open_season(31)
   tab.click("Open the inn")
   tab.click("Hurry")
-  while not tab.is_visible("New season") {
+  while not has_ended(tab) {
     wait(1s)
     margins = tab.texts(css(".book .margin"))
     signed = tab.count(css("cite"))
