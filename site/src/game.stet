@@ -3,6 +3,7 @@ import router
 import storage
 import widgets/dialog
 import ./kept
+import ./motion
 import ./time_lapse
 import ./rules/airflow { Airflow }
 import ./rules/calendar { ticks_per_second }
@@ -59,8 +60,6 @@ live shows_dialog = @shows_help or start_over.running
 // The clock also stops for as long as a dialog covers the map.
 live is_running = @phase == :playing and not @shows_dialog
 
-pub fn wants_less_motion() -> Bool { Window.matches_media("(prefers-reduced-motion: reduce)") }
-
 // The address names the season, so that a friend can be sent the same weather.
 task keep_address {
   restart on @season_number
@@ -81,9 +80,7 @@ task keep_time {
   var last_frame = await Window.next_frame()
   while not @current.is_over() {
     now = await Window.next_frame()
-
-    // A hidden tab gets no frames, so a long gap counts as a short one.
-    seconds = min(now - last_frame, 250.0) / 1000.0
+    seconds = motion.seconds_between(last_frame, now)
     last_frame = now
     @since_tick += seconds * F64(ticks_per_second) * if @is_hurrying { hurry } else { 1.0 }
     while @since_tick >= 1.0 and not @current.is_over() {
@@ -110,7 +107,7 @@ fn finish() {
   won = @stars
   @best.change(it => it = max(it, won))
   kept.keep_this_season()
-  if not wants_less_motion() { time_lapse.play_or_pause() }
+  if not motion.is_reduced() { time_lapse.play_or_pause() }
 }
 
 pub fn start_season(number: Int) {

@@ -2,6 +2,7 @@
 // of the inn left alone.
 import ./draw/film { Frame, frame_at }
 import ./left_alone
+import ./motion
 import ./rules/season { Season }
 
 const frames_per_second = 20.0
@@ -54,7 +55,7 @@ task play {
   var last_frame = await Window.next_frame(), position = F64(@shown)
   while @shown < @last {
     now = await Window.next_frame()
-    position += min(now - last_frame, 250.0) / 1000.0 * frames_per_second
+    position += motion.seconds_between(last_frame, now) * frames_per_second
     last_frame = now
     @shown = position.to_int_clamped(0, @last)
   }

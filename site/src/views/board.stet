@@ -7,6 +7,7 @@ import ../draw/picture { Picture }
 import ../draw/scene { Scene }
 import ../game
 import ../hands { Aim }
+import ../motion
 import ../rules/fences { Fence }
 import ../rules/grid { center_of, column_of, row_of }
 import ../rules/places
@@ -102,11 +103,11 @@ fn describe_broom(aim: Aim) -> Text {
 
 fn animate(canvas: HTMLCanvasElement) {
   pen = canvas.get_context("2d", alpha: false) else return
-  var picture = Picture(pen, game.wants_less_motion())
+  var picture = Picture(pen, motion.is_reduced())
   var last_frame = await Window.next_frame()
   loop {
     now = await Window.next_frame()
-    picture.draw(scene_now(), min(now - last_frame, 250.0) / 1000.0)
+    picture.draw(scene_now(), motion.seconds_between(last_frame, now))
     last_frame = now
   }
 }
