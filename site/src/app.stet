@@ -3,7 +3,9 @@
 import widgets/dialog { ConfirmDialog }
 import widgets/toasts { ToastList }
 import widgets/tooltips { Tooltips }
+import ./dialogs
 import ./game
+import ./game_clock
 import ./keys
 import ./left_alone { AfterAMoment, SpareTime }
 import ./views/board { Board }
@@ -16,6 +18,13 @@ import ./views/top_bar { TopBar }
 import ./views/welcome { Welcome }
 
 with SpareTime = AfterAMoment {}
+
+// The clock also stops for as long as a dialog covers the map.
+task keep_time {
+  run while game.phase == :playing and not dialogs.is_open
+
+  await game_clock.run_to_the_ending()
+}
 
 view Page() {
   <main class="game dark" on.keydown={keys.press(event)} on.mount={keys.hear_escape()}>
@@ -32,7 +41,7 @@ view Page() {
       }
       if game.phase != :getting_ready { <Book key={game.phase == :over}/> }
     </div>
-    if game.shows_help { <Help on.close={game.set_help(false)}/> }
+    if dialogs.shows_help { <Help on.close={dialogs.set_help(false)}/> }
     <ConfirmDialog/>
     <Tooltips popup_class="tip"/>
     <ToastList/>

@@ -1,20 +1,29 @@
-// The best of each season that has been finished in this browser, in any of its tabs.
+// The scores that are saved in this browser, by any of its tabs.
 import storage
 import ./game
 import ./left_alone
 import ./rules/finishes { Finish }
 import ./untouched { Untouched }
 
+// There are two stores. `finishes` has each score with its season. `best-stars` has only the best
+// score, which may be in no finish, since a browser can hold one that was saved with no season.
 live saved = storage.records<Finish>("finishes")
+live saved_best = storage.slot("best-stars", 0)
 
 pub live is_loading = @saved.is_loading
 live bests = finishes.bests(@saved.all.values())
 pub live best_here = @bests.get(game.season_number)?.stars
-pub live most_stars = @bests.values().map(it => it.stars).max() else 0
 pub live listed = if @is_loading { none } else { some(finishes.ranked(@bests.values())) }
 
+live best_finish = @bests.values().map(it => it.stars).max() else 0
+
+// This is the ending's "Most stars yet". It counts this season, even if that couldn't be saved.
+pub live best_score = max(max(@saved_best.value, @best_finish), game.stars)
+
 pub fn keep_this_season() {
-  save(Finish { season: game.season_number, stars: game.stars, left_alone: left_alone.stars })
+  won = game.stars
+  @saved_best.change(it => it = max(it, won))
+  save(Finish { season: game.season_number, stars: won, left_alone: left_alone.stars })
 }
 
 fn save(finish: Finish) { @saved.set(finish.key(), finish) }

@@ -1,7 +1,9 @@
 // The keyboard's commands.
 import browser
 import widgets/shortcuts { Command, Listener }
+import ./dialogs
 import ./game
+import ./game_clock
 import ./hands
 import ./rules/fences { FenceId }
 import ./rules/grid { Direction }
@@ -69,12 +71,12 @@ pub fn press(event: KeyEvent) {
     :turn => hands.turn()
     :move_sign => game.move_sign_on()
     :pause => game.play_or_pause()
-    :hurry => game.toggle_hurry()
+    :hurry => game_clock.toggle_hurry()
     :look_ahead => game.toggle_looking_ahead()
     :switch_inns => time_lapse.switch_inns()
     :help => {
       hands.interrupt()
-      game.set_help(true)
+      dialogs.set_help(true)
     }
   }
 }

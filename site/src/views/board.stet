@@ -6,6 +6,7 @@ import ../draw/broom { Pose }
 import ../draw/picture { Picture }
 import ../draw/scene { Scene }
 import ../game
+import ../game_clock
 import ../hands { Aim }
 import ../motion
 import ../rules/fences { Fence }
@@ -121,7 +122,7 @@ fn scene_now() -> Scene {
     return time_lapse.frame?.scene else panic("a season that's over has pictures")
   }
 
-  var scene = Scene { ..@season_scene, since_tick: game.since_tick }
+  var scene = Scene { ..@season_scene, since_tick: game_clock.since_tick }
   if game.is_looking_ahead { scene.wind_map = game.tomorrows_air }
   scene.highlighted = hands.fence_id else hands.hovered
   if hands.hold is :carrying(carry) and carry.wanted != scene.fences[carry.id] {

@@ -1,6 +1,7 @@
 // How the season went, and the controls for its time-lapse.
 import icons { Icon }
 import ../game
+import ../game_clock
 import ../kept
 import ../left_alone
 import ../rules/calendar
@@ -44,16 +45,16 @@ pub view Verdict() {
     <dl class="totals">
       <Figure label="Guests who stayed" number={guest_count - @turned_back}/>
       <Figure label="Turned back" number={@turned_back}/>
-      <Figure label="Most stars yet" number={game.best_stars}/>
+      <Figure label="Most stars yet" number={kept.best_score}/>
       <Figure label="Slabs blown in" number={@season.sand.blown_in}/>
       <Figure label="Blown out" number={@season.sand.blown_out}/>
       <Figure label="Swept by hand" number={@season.broom.swept}/>
     </dl>
     <div class="again">
-      <button class="primary" disabled={@is_too_soon} on.click={game.start_new_season()}>
+      <button class="primary" disabled={@is_too_soon} on.click={game_clock.start_new_season()}>
         "New season"
       </button>
-      <button disabled={@is_too_soon} on.click={game.start_season(@season.number)}>
+      <button disabled={@is_too_soon} on.click={game_clock.start_season(@season.number)}>
         "Same winds again"
       </button>
       <SeasonsKept disabled={@is_too_soon}/>

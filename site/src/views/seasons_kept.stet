@@ -1,7 +1,7 @@
 // The seasons that have been finished, in a dialog, and the button that opens it.
 import extra/data_table
 import widgets/dialog { Dialog }
-import ../game
+import ../game_clock
 import ../kept
 import ../rules/finishes { Finish }
 import ../rules/margin { title_for }
@@ -19,7 +19,7 @@ pub view SeasonsKept(disabled: Bool = false) {
       <Seasons
         on.choose={
           @is_open = false
-          game.start_season(value)
+          game_clock.start_season(value)
           Window.focus("open-the-inn")
         }
       />

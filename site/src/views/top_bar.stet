@@ -1,6 +1,8 @@
 // The title, the time and the weather, and the buttons that run the clock.
 import icons { Icon }
+import ../dialogs
 import ../game
+import ../game_clock
 import ../rules/calendar
 
 pub view TopBar() {
@@ -20,7 +22,7 @@ pub view TopBar() {
           class="icon ghost"
           aria-label="Other winds"
           data-tip="Deal a different week of winds"
-          on.click={game.start_new_season()}
+          on.click={game_clock.start_new_season()}
         >
           <Icon name={icons.dices}/>
         </button>
@@ -30,7 +32,7 @@ pub view TopBar() {
         aria-label="How to play"
         data-tip="How to play"
         data-tip-keys="?"
-        on.click={game.set_help(true)}
+        on.click={dialogs.set_help(true)}
       >
         <Icon name={icons.circle_question_mark}/>
       </button>
@@ -73,8 +75,8 @@ view ClockButtons() {
     aria-label="Hurry"
     data-tip="Run three times as fast"
     data-tip-keys="H"
-    aria-pressed={game.is_hurrying}
-    on.click={game.toggle_hurry()}
+    aria-pressed={game_clock.is_hurrying}
+    on.click={game_clock.toggle_hurry()}
   >
     <Icon name={icons.fast_forward}/>
   </button>
@@ -82,7 +84,7 @@ view ClockButtons() {
     class="icon ghost"
     aria-label="Restart the season"
     data-tip="Restart the season"
-    on.click={game.start_over()}
+    on.click={dialogs.start_over()}
   >
     <Icon name={icons.rotate_ccw}/>
   </button>
