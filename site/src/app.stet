@@ -3,6 +3,7 @@
 import widgets/dialog { ConfirmDialog }
 import widgets/toasts { ToastList }
 import widgets/tooltips { Tooltips }
+import ./address
 import ./dialogs
 import ./game
 import ./game_clock
@@ -18,6 +19,12 @@ import ./views/top_bar { TopBar }
 import ./views/welcome { Welcome }
 
 with SpareTime = AfterAMoment {}
+
+task keep_address {
+  restart on game.season_number
+
+  address.show_season(game.season_number)
+}
 
 // The clock also stops for as long as a dialog covers the map.
 task keep_time {

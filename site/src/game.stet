@@ -1,5 +1,5 @@
 // The season that's being played, and the only ways to change it.
-import router
+import ./address
 import ./rules/airflow { Airflow }
 import ./rules/calendar
 import ./rules/fences { Fence, FenceId }
@@ -7,21 +7,13 @@ import ./rules/finishes { highest_season }
 import ./rules/grid { Cell, Direction }
 import ./rules/grounds { Door }
 import ./rules/guest_book
-import ./rules/places { Place }
 import ./rules/season { Season }
 
 pub type Phase = getting_ready | playing | paused | over
 
-pub const slabs_per_chore = 5
-
-pub var current = Season(asked_for_season() else any_season())
+pub var current = Season(address.asked_for_season() else any_season())
 pub var phase = Phase.getting_ready
 pub var is_looking_ahead = false
-
-fn asked_for_season() -> Int? {
-  number = try router.query("season")?.to_int()
-  if 1 <= number <= highest_season { number } else { none }
-}
 
 pub fn any_season() -> Int { 1 + Random.below(highest_season) }
 
@@ -40,13 +32,6 @@ pub live has_tomorrow = @current.day() < calendar.day_count - 1
 pub live tomorrows_air = Airflow(@tomorrows_wind, @fences)
 
 pub live is_under_way = @phase is :playing | :paused
-
-// The address names the season, so that a friend can be sent the same weather.
-task keep_address {
-  restart on @season_number
-
-  router.replace("?season={@season_number}")
-}
 
 pub fn replace_season(number: Int) {
   @current = Season(number)
@@ -79,32 +64,11 @@ pub fn move_fence(id: FenceId, to: Fence) {
   if @phase != :over and to != @current.fences.all[id] { @current.move_fence(id, to) }
 }
 
-// Hangs the sign on this door, or takes it down if it's there already.
-pub fn toggle_sign(door: Door) {
-  hang_sign(if @sign == door { none } else { door })
-}
-
-pub fn move_sign_on() {
-  hang_sign(match @sign {
-    none => :blue
-    some(:blue) => :red
-    some(:red) => :green
-    some(:green) => none
-  })
-}
-
-fn hang_sign(door: Door?) {
+pub fn hang_sign(door: Door?) {
   if @is_under_way { @current.hang_sign(door) }
 }
 
 // Returns where the slab landed, or none if nothing was swept.
 pub fn sweep(at: Cell, toward: Direction) -> ignorable Cell? {
   if @phase == :over { none } else { @current.sweep(at, toward) }
-}
-
-// Sweeps downwind, so that the wind will carry on with the job.
-pub fn sweep_place(place: Place) {
-  for _ in 0..slabs_per_chore {
-    sweep(place.spot(@current.sand, @current.fences), @current.air.toward)
-  }
 }

@@ -5,6 +5,7 @@ import ./dialogs
 import ./game
 import ./game_clock
 import ./hands
+import ./moves
 import ./rules/fences { FenceId }
 import ./rules/grid { Direction }
 import ./time_lapse
@@ -69,7 +70,7 @@ pub fn press(event: KeyEvent) {
     :choose(id) => hands.choose(id)
     :take_broom => hands.take_up_broom()
     :turn => hands.turn()
-    :move_sign => game.move_sign_on()
+    :move_sign => moves.move_sign_on()
     :pause => game.play_or_pause()
     :hurry => game_clock.toggle_hurry()
     :look_ahead => game.toggle_looking_ahead()

@@ -2,6 +2,7 @@
 // innkeeper has left.
 import icons { Icon }
 import ../game
+import ../moves
 import ../rules/broom { full_strength }
 import ../rules/grounds { Door, beds_per_door }
 import ../rules/places { Place }
@@ -54,9 +55,9 @@ view Chore(place: Place, is_tired: Bool) {
     <button
       class="icon"
       aria-label="Sweep: {place.label()}"
-      data-tip="Sweep {game.slabs_per_chore} slabs from here"
+      data-tip="Sweep {moves.slabs_per_chore} slabs from here"
       aria-disabled={is_tired}
-      on.click={game.sweep_place(place)}
+      on.click={moves.sweep_place(place)}
     >
       <Icon name={icons.brush_cleaning}/>
     </button>
@@ -69,7 +70,7 @@ view SignButton(door: Door) {
     aria-label="Sign: {door.label}"
     aria-pressed={game.sign == door}
     data-tip="Hang “Next door, please” here, or take it down"
-    on.click={game.toggle_sign(door)}
+    on.click={moves.toggle_sign(door)}
   >
     <Icon name={icons.signpost}/>
   </button>
