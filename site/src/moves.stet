@@ -23,6 +23,7 @@ pub fn move_sign_on() {
 // Sweeps downwind, so that the wind will carry on with the job.
 pub fn sweep_place(place: Place) {
   for _ in 0..slabs_per_chore {
-    game.sweep(place.spot(game.current.sand, game.current.fences), game.current.air.toward)
+    spot = place.reading(game.current.sand.depths, game.current.fences).spot
+    game.sweep(spot, game.current.air.toward)
   }
 }

@@ -17,7 +17,7 @@ test "each picture is that of the same season at its half hour, and the last is 
     season = played_until(season, it => it.tick == place * 10 or it.is_over())
     frame = film.frame_at(frames, place) else panic("no picture")
     expect frame.tick == season.tick and frame.scene.depths == season.sand.depths
-    expect frame.scene.fences == Season(1).fences.all
+    expect frame.scene.fences == Season(1).fences
     expect frame.scene.walkers.map(it => (it.id, it.at))
       == season.register.guests.filter(it => it.is_outside()).map(it => (it.id, it.at))
   }

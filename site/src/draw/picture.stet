@@ -100,7 +100,7 @@ fn Picture.draw_standing_things(self, scene: Scene) {
 
 fn Picture.draw_fences(self, scene: Scene) {
   if scene.refused is some(fence) { figures.mark_fence(@pen, "rgb(214 40 40 / 0.55)", fence) }
-  for id, fence in scene.fences {
+  for id, fence in scene.fences.all {
     if scene.highlighted == id { figures.mark_fence(@pen, "rgb(255 255 255 / 0.6)", fence) }
     figures.draw_fence(@pen, fence, id + 1, @relief.depths)
   }

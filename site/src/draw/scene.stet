@@ -1,7 +1,7 @@
 // All that the picture shows, whether it's happening now or being replayed.
 import ../rules/airflow { Airflow }
 import ../rules/calendar
-import ../rules/fences { Fence, FenceId }
+import ../rules/fences { Fence, FenceId, Fences }
 import ../rules/grounds { Door }
 import ../rules/guest { Guest }
 import ../rules/news { Plea, plea_of, pleading_guests, should_plead }
@@ -14,7 +14,7 @@ pub data Scene {
   air: Airflow,
   strength: Strength,
   hour: F64,
-  fences: List<Fence>,
+  fences: Fences,
   beds_taken: List<Door>,
   sign: Door?,
   walkers: List<Guest> = [],
@@ -41,7 +41,7 @@ pub fn Scene.of(season: Season) -> Scene {
     air: season.air,
     strength: season.weather().strength,
     hour: calendar.hour_of(season.tick),
-    fences: season.fences.all,
+    fences: season.fences,
     beds_taken: season.register.beds_taken(),
     sign: season.sign,
     walkers: season.register.guests.filter(guest => guest.is_outside()),

@@ -7,8 +7,15 @@ import ./sand { Sand }
 // Guests can wade through sand up to this depth.
 pub const deepest_wade = 3
 
-pub type Cover = clear | sandy | buried
+// What the player is told about a place.
+pub table Cover | word: Str {
+  clear         | "Clear"
+  sandy         | "Sandy"
+  buried        | "Buried"
+  fenced        | "Fenced"
+}
 
+// This goes by the sand alone, so it's never `fenced`.
 pub fn cover_of(depth: Int) -> Cover {
   if depth > deepest_wade { :buried } else if depth >= 2 { :sandy } else { :clear }
 }

@@ -3,10 +3,11 @@ import ./fences { Fence }
 import ./going { terrain_of }
 import ./grid { Direction, column_of }
 import ./helpers { at, played_to }
+import ./sand { Sand }
 import ./season { Season }
 
 fn depths(slabs: [Cell]) -> List<Int> {
-  all.map(place => place.depth(Sand(grounds.walls, slabs), Fences()))
+  all.map(place => place.reading(Sand(grounds.walls, slabs).depths, Fences()).depth)
 }
 
 test "each place goes by its own step" {
@@ -23,14 +24,14 @@ test "while the road is fenced, its depth is that of the sand alone" {
   sand = Sand(grounds.walls, [at(4, 30), at(4, 30), at(4, 31), at(4, 31)])
   var fences = Fences()
   expect fences.move(1, Fence { middle: at(4, 32), along: :east })
-  expect Place.road.reading(sand, fences) == :sandy and Place.road.depth(sand, fences) == 2
+  expect Place.road.reading(sand.depths, fences) is Reading { cover: :sandy, depth: 2, .. }
   expect fences.move(0, Fence { middle: at(11, 30), along: :south })
-  expect Place.road.reading(sand, fences) == :fenced and Place.road.depth(sand, fences) == 0
+  expect Place.road.reading(sand.depths, fences) is Reading { cover: :fenced, depth: 0, .. }
 }
 
 test "at noon on season 1's second day, the road's button starts on the drift that cuts it" {
   season = played_to(Season(1), 600)
-  spot = Place.road.spot(season.sand, season.fences)
+  spot = Place.road.reading(season.sand.depths, season.fences).spot
   expect season.sand.depths[spot] == 4 and column_of(spot) is 35 | 36
 }
 
@@ -56,9 +57,10 @@ fn can_walk_the_road(fences: Fences, sand: Sand) -> Bool {
 }
 
 fn expect_true_readings(fences: Fences, sand: Sand) {
-  by_sand = all.map(place => cover_of(place.depth(sand, fences)).name)
-  road = if can_walk_the_road(fences, Sand(grounds.walls)) { by_sand[4] } else { "fenced" }
-  expect all.map(place => place.reading(sand, fences).name) == by_sand[..4] + [road]
+  readings = all.map(place => place.reading(sand.depths, fences))
+  by_sand = readings.map(it => cover_of(it.depth))
+  road = if can_walk_the_road(fences, Sand(grounds.walls)) { by_sand[4] } else { :fenced }
+  expect readings.map(it => it.cover) == by_sand[..4] + [road]
 }
 
 test "the road reads Fenced just when it can't be walked, wherever one fence stands near it" {
@@ -93,7 +95,7 @@ test "the road reads Buried just when sand keeps a guest from walking it" (seed:
     middle = grid.cell_near(near + grid.point(rng.normal(), rng.normal()) * 4.0)
     _ = fences.move(0, Fence { middle, along: Direction.all[rng.below(8)] })
 
-    reading = Place.road.reading(sand, fences)
-    expect reading == :fenced or (reading == :buried) == not can_walk_the_road(fences, sand)
+    cover = Place.road.reading(sand.depths, fences).cover
+    expect cover == :fenced or (cover == :buried) == not can_walk_the_road(fences, sand)
   }
 }

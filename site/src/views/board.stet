@@ -15,7 +15,7 @@ import ../rules/places
 
 pub view Board() {
   live replay = if game.phase == :over { time_lapse.frame?.scene } else { none }
-  live fences = @replay?.fences else game.current.fences.all
+  live fences = @replay?.fences.all else game.current.fences.all
 
   // A screen reader couldn't keep up with a time-lapse that's playing.
   live urgency = if time_lapse.is_playing { "off" } else { "polite" }
@@ -49,11 +49,9 @@ pub view Board() {
 
 // What a picture of the time-lapse shows, besides its fences.
 view Replayed(scene: Scene) {
-  live posts = scene.fences.flat_map(fence => fence.posts())
-
   for index, place in places.all key index {
     <li>
-      "{place.label()}: {scene.depths[place.spot_among(scene.depths, @posts)]} deep"
+      "{place.label()}: {place.reading(scene.depths, scene.fences).depth} deep"
       if place is :door(door) and scene.sign == door { ", with the sign" }
     </li>
   }
@@ -125,7 +123,7 @@ fn scene_now() -> Scene {
   var scene = Scene { ..@season_scene, since_tick: game_clock.since_tick }
   if game.is_looking_ahead { scene.wind_map = game.tomorrows_air }
   scene.highlighted = hands.fence_id else hands.hovered
-  if hands.hold is :carrying(carry) and carry.wanted != scene.fences[carry.id] {
+  if hands.hold is :carrying(carry) and carry.wanted != scene.fences.all[carry.id] {
     scene.refused = carry.wanted
   }
 

@@ -29,8 +29,7 @@ pub view Chores() {
 }
 
 view Chore(place: Place, is_tired: Bool) {
-  live depth = place.depth(game.current.sand, game.current.fences)
-  live reading = place.reading(game.current.sand, game.current.fences)
+  live reading = place.reading(game.current.sand.depths, game.current.fences)
 
   <li class.door={place is :door(_)}>
     match place {
@@ -48,9 +47,9 @@ view Chore(place: Place, is_tired: Bool) {
       }
     </span>
     if place is :door(door) { <SignButton door={door}/> }
-    <span class="cover {@reading.name}">
-      <span>{@reading.word}</span>
-      <small>"{@depth} deep"</small>
+    <span class="cover {@reading.cover.name}">
+      <span>{@reading.cover.word}</span>
+      <small>"{@reading.depth} deep"</small>
     </span>
     <button
       class="icon"

@@ -83,12 +83,12 @@ test "the road reads Buried when every way along it crosses deep sand" {
 
   var model = played_to(Season(1), 60 * ticks_per_second)
   for _ in 0..5 {
-    model.sweep(Place.road.spot(model.sand, model.fences), model.air.toward)
+    model.sweep(Place.road.reading(model.sand.depths, model.fences).spot, model.air.toward)
   }
 
   tab.click("Sweep: Road")
   expect strength(tab) == "25 slabs"
-    and road(tab)[1] == "{Place.road.depth(model.sand, model.fences)} deep"
+    and road(tab)[1] == "{Place.road.reading(model.sand.depths, model.fences).depth} deep"
 }
 
 test "a fence along the road's clear side buries it, and the time-lapse says the same" {
