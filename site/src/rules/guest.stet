@@ -181,7 +181,8 @@ pub fn Guest.pass_time(edit self, sand: Sand, tick: Int) -> Bool {
   @is_outside() and @effort_left <= 0
 }
 
-// The sand never keeps still, so a guest thinks again before every step.
+// The sand never keeps still, so a guest thinks again before every step. The rule for what they may
+// decide is `conduct.is_fair_turn`, which `Register.let_act` is proved to keep.
 pub fn Guest.decide(
   edit self,
   terrain: Terrain,
@@ -191,29 +192,6 @@ pub fn Guest.decide(
   tick: Int,
 ) {
   proved require @is_outside()
-  spec goals = aims(old self, terrain, free_doors, sign)
-  spec is_stuck = is_cut_off(terrain, old @at, goals)
-
-  // Each step is the first of an easiest passable route.
-  claim if @at != old @at {
-    is_easiest(terrain, old @at, goals, @route)
-      and @route.size > 0
-      and terrain.step(old @at, @route[0])?.to == @at
-  }
-
-  // Someone who has a way to go takes it, and nobody gives up on a door or on water while they do.
-  claim is_stuck or @at != old @at or goals.has(@at)
-  claim if @stage != old @stage { is_stuck or goals.has(@at) }
-  claim if @stay.has_turned_back != old @stay.has_turned_back { is_stuck }
-
-  claim conduct.leaves_well(old self, self, terrain)
-
-  // The only way into a bed is through a door that has one free.
-  claim if @stage is :asleep(door) {
-    old @stage == :arriving and free_doors.has(door) and @at == door.step
-  }
-
-  claim @stage != :arriving or old @stage == :arriving
 
   @from = @at
   found = @find_route(terrain, free_doors, sign)

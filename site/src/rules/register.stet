@@ -137,11 +137,6 @@ fn Register.let_act(edit self, index: Int, sand: Sand, fences: Fences, sign: Doo
     guests: (old @guests).with_item_at(index, @guests[index]),
   })
 
-  // A guest only turns back if this very sand and these fences keep them from every free bed.
-  claim if @guests[index].stay.has_turned_back != before.stay.has_turned_back {
-    conduct.is_shut_out(before.at, terrain_of(sand, fences.posts()), old @free_doors())
-  }
-
   // Wherever the sign hangs, nobody is turned out of bed before their time.
   claim if before.stage is :asleep(_) and tick < before.wakes_at {
     @guests[index].stage == before.stage and @guests[index].wakes_at == before.wakes_at
@@ -159,9 +154,6 @@ fn Register.let_act(edit self, index: Int, sand: Sand, fences: Fences, sign: Doo
 
 pub fn Register.free_doors(self) -> List<Door> {
   claim result == doors_with_room(@guests)
-  claim every door: Door {
-    result.has(door) == (sleepers(@guests, door) < beds_per_door)
-  }
 
   // Nobody arrives to find the inn full.
   claim if @guests.any(guest => guest.stage == :arriving) { not result.is_empty() }
