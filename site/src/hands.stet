@@ -4,7 +4,7 @@ import ./game
 import ./rules/fences { Fence, FenceId }
 import ./rules/grid { Cell, Direction, Point, cell_near, center_of, columns, neighbor, point }
 import ./rules/grounds { Door }
-import ./rules/news { pleading_guest }
+import ./rules/news { guest_in_the_news }
 
 // `wanted` is where the pointer has the fence, which is where it stands unless there's no room.
 pub data Carry {
@@ -145,7 +145,7 @@ pub fn choose(id: FenceId) {
 pub fn take_up_broom() {
   // Putting a carried fence back can change who's pleading, so that comes first.
   let_go()
-  at = pleading_guest(game.current)?.at else Door.red.step
+  at = guest_in_the_news(game.current)?.at else Door.red.step
   @hold = :aiming(Aim { at, toward: game.current.air.toward })
 }
 

@@ -6,7 +6,7 @@ import ./playing {
 }
 import ./rules/grid { column_of, row_of }
 import ./rules/helpers { at, played_to }
-import ./rules/news { pleading_guest }
+import ./rules/news { guest_in_the_news }
 import ./rules/season { Season }
 
 with test_tabs, SpareTime = Busy {}
@@ -74,7 +74,7 @@ test "the broom starts on whoever is pleading, and points down that day's wind" 
   expect tab.texts(css(".notices .urgent"))[0].ends_with("“I can't get to the well!”")
 
   model = played_to(Season(1), 2925)
-  guest = pleading_guest(model) else panic("nobody is stuck")
+  guest = guest_in_the_news(model) else panic("nobody is stuck")
   (column, row, depth) = (column_of(guest.at), row_of(guest.at), model.sand.depths[guest.at])
   expect guest.stay.door == :blue
   tab.press("b")

@@ -1,9 +1,9 @@
 // The scores that are saved in this browser, by any of its tabs.
 import storage
 import ./game
+import ./inn_left_alone { InnLeftAlone }
 import ./left_alone
 import ./rules/finishes { Finish }
-import ./untouched { Untouched }
 
 // There are two stores. `finishes` has each score with its season. `best-stars` has only the best
 // score, which may be in no finish, since a browser can hold one that was saved with no season.
@@ -44,7 +44,7 @@ task correct {
   if left_alone.inn is some(inn) { measure_against(inn) }
 }
 
-fn measure_against(inn: Untouched) {
+fn measure_against(inn: InnLeftAlone) {
   best = @bests.get(inn.number) else return
   if best.left_alone != inn.stars() { save(Finish { ..best, left_alone: inn.stars() }) }
 }

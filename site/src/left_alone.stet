@@ -1,8 +1,8 @@
-// The inn left alone in the winds that are being played, which is worked out off the page's thread.
+// Gives the page an InnLeftAlone for the winds that are being played, worked out off its thread.
 import worker
 import ./game
+import ./inn_left_alone { InnLeftAlone }
 import ./rules/margin { of_book }
-import ./untouched { Untouched }
 
 // Working out a season takes seconds, and this says when to begin. It's a port so that a test can
 // make the figures late, or do without them.
@@ -20,7 +20,7 @@ pub AfterAMoment is SpareTime {
   }
 }
 
-var latest: Untouched? = none
+var latest: InnLeftAlone? = none
 
 // This is none until it's ready, and is never an earlier season's.
 pub live inn = if @latest?.number == game.season_number { @latest } else { none }
@@ -37,10 +37,10 @@ task keep_up {
 
 // A worker can't start while its script won't load, as when the network is down, so this tries
 // again.
-pub fn work_out(number: Int) -> Untouched {
+pub fn work_out(number: Int) -> InnLeftAlone {
   loop {
     is_free = await SpareTime.wait() == :free
-    if is_free and await worker.run(() => Untouched(number)) is some(played) { return played }
+    if is_free and await worker.run(() => InnLeftAlone(number)) is some(played) { return played }
     await sleep(5s)
   }
 }

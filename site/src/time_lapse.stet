@@ -1,6 +1,6 @@
 // Keeps a picture of the season every half hour, and plays them back when it's over, or else those
 // of the inn left alone.
-import ./draw/film { Frame, frame_at }
+import ./film { Frame, frame_at }
 import ./left_alone
 import ./motion
 import ./rules/season { Season }

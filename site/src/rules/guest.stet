@@ -14,8 +14,11 @@ pub const pace = 14
 // Someone who has no way to go waits this many ticks for one to open.
 pub const patience = 60
 
-// They look again after this many.
-const pause = 3
+// While they wait, they look again this often.
+const ticks_between_looks = 3
+
+// A guest stands at the well for long enough to be seen drinking.
+const ticks_to_drink = 9
 
 const shortest_sleep = 40
 
@@ -156,8 +159,8 @@ fn Guest.find_route(self, terrain: Terrain, free_doors: [Door], sign: Door?) -> 
   }
 }
 
-// Whether they'd find no way to go if they looked now. The sign never takes a way from anyone.
-pub fn Guest.is_blocked(self, terrain: Terrain, free_doors: [Door]) -> Bool {
+// This looks for them now, whether or not they're due to. The sign never takes a way from anyone.
+pub fn Guest.would_find_no_way(self, terrain: Terrain, free_doors: [Door]) -> Bool {
   claim result == has_no_way(self, terrain, free_doors)
 
   var looker = copy self
@@ -229,7 +232,7 @@ fn Guest.arrive(edit self, free_doors: [Door], tick: Int) {
     :fetching_water => {
       @stage = :leaving
       @stay.has_had_water = true
-      @effort_left = 3 * pause * pace
+      @effort_left = ticks_to_drink * pace
     }
     else => @stage = :gone
   }
@@ -237,9 +240,9 @@ fn Guest.arrive(edit self, free_doors: [Door], tick: Int) {
 
 fn Guest.wait(edit self, terrain: Terrain) {
   if @ticks_stuck < patience {
-    @effort_left = pause * pace
-    @ticks_stuck += pause
-    @stay.ticks_waited += pause
+    @effort_left = ticks_between_looks * pace
+    @ticks_stuck += ticks_between_looks
+    @stay.ticks_waited += ticks_between_looks
     return
   }
 

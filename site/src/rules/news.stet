@@ -50,12 +50,12 @@ pub fn pleading_guests(season: Season) -> List<Guest> {
   terrain = terrain_of(season.sand, season.fences.posts())
   free_doors = season.register.free_doors()
   season.register.guests.filter(
-    guest => guest.ticks_stuck > 0 and guest.is_blocked(terrain, free_doors)
+    guest => guest.ticks_stuck > 0 and guest.would_find_no_way(terrain, free_doors)
   )
 }
 
 // Of the guests who are pleading, the one whose plea is the news.
-pub fn pleading_guest(season: Season) -> Guest? {
+pub fn guest_in_the_news(season: Season) -> Guest? {
   claim match result {
     some(guest) => season.register.guests.has(guest) and should_plead(guest, season)
     none => every guest in season.register.guests { not should_plead(guest, season) }
@@ -65,7 +65,7 @@ pub fn pleading_guest(season: Season) -> Guest? {
 }
 
 pub fn news_of(season: Season) -> News? {
-  if pleading_guest(season) is some(guest) {
+  if guest_in_the_news(season) is some(guest) {
     words = plea_of(guest, season).words()
     return News { text: "{name_of(guest.id, season.number)}: “{words}”", is_urgent: true }
   }

@@ -33,7 +33,7 @@ test "a plea stops when a fence opens the way, and returns when it's shut, with 
   plea = news_of(season) else panic("nobody is stuck")
 
   expect season.move_fence(1, Fence { ..shut, middle: at(19, 35) })
-  expect news_of(season) is none and pleading_guest(season) is none
+  expect news_of(season) is none and guest_in_the_news(season) is none
   expect season.move_fence(1, shut)
   expect news_of(season) == plea
 }

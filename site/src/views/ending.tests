@@ -175,7 +175,7 @@ test "a season is titled by its margin, whether it was better or worse than the 
   expect tab.texts(css(".to-beat p")) == []
 }
 
-test "an easy season that nobody touches is level throughout, and earns only the shovel" {
+test "an easy season that's left alone is level throughout, and earns only the shovel" {
   set_time_limit(5m)
   tab = open_season(31)
   tab.click("Open the inn")

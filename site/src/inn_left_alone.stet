@@ -1,17 +1,17 @@
-// A season as it goes when nobody touches it. It's made from the season's number alone, so nothing
-// that the player does can reach it.
-import ./draw/film { Frame }
+// A season as it goes when the inn is left alone. It's made from the season's number alone, so
+// nothing that the player does can reach it.
+import ./film { Frame }
 import ./rules/guest_book
 import ./rules/register { Departure }
 import ./rules/season { Season }
 
-pub type Untouched {
+pub type InnLeftAlone {
   pub readonly number: Int,
   pub readonly departures: List<Departure>,
   pub readonly frames: List<Frame>,
 }
 
-pub fn Untouched.new(number: Int) -> Untouched {
+pub fn InnLeftAlone.new(number: Int) -> InnLeftAlone {
   claim result.number == number and result.departures.size == 33
   claim every id in 0..33 { result.departures.count(it => it.id == id) == 1 }
   claim before Season.new(played) { played == number }
@@ -25,7 +25,7 @@ pub fn Untouched.new(number: Int) -> Untouched {
     film.record(edit frames, season)
   }
 
-  Untouched { number, departures: season.register.departures, frames }
+  InnLeftAlone { number, departures: season.register.departures, frames }
 }
 
-pub fn Untouched.stars(self) -> Int { guest_book.total_stars(@departures) }
+pub fn InnLeftAlone.stars(self) -> Int { guest_book.total_stars(@departures) }

@@ -1,8 +1,8 @@
 // The pictures for a time-lapse, which are one for every half hour of a season and one for its end.
 // So in any two films, the same place holds the same moment, until one of them has ended.
-import ../rules/calendar { ticks_per_hour }
-import ../rules/season { Season }
-import ./scene { Scene }
+import ./draw/scene { Scene }
+import ./rules/calendar { ticks_per_hour }
+import ./rules/season { Season }
 
 const ticks_between_frames = ticks_per_hour / 2
 
