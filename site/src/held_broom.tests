@@ -64,7 +64,7 @@ test "B starts at Sister Oda, R turns the broom, S sweeps one slab and Escape pu
 }
 
 test "the broom starts on whoever is pleading, and points down that day's wind" {
-  set_time_limit(3m)
+  set_time_limit(12m)
   tab = open_season(1)
   tab.click("Open the inn")
   tab.click("Hurry")

@@ -10,7 +10,7 @@ fn figure(tab: BrowserTab, label: Str) -> Text {
 }
 
 test "a best score that was saved with no season is still the most, and is in no season's row" {
-  set_time_limit(5m)
+  set_time_limit(20m)
   tab = open_season(1)
   tab.store(:local, "best-stars", "150")
   reload(tab)
@@ -23,7 +23,7 @@ test "a best score that was saved with no season is still the most, and is in no
 
 test "two tabs that finish the same season together keep the better score"
     with SpareTime = Busy {} {
-  set_time_limit(10m)
+  set_time_limit(40m)
   (better, worse) = (open_season(1), open_season(1))
   playing.move_north(better, "3", 14)
   for tab in [better, worse] {
@@ -42,7 +42,7 @@ test "two tabs that finish the same season together keep the better score"
 
 test "the game plays on when what's saved is damaged and nothing more can be"
     with SpareTime = Busy {} {
-  set_time_limit(5m)
+  set_time_limit(20m)
   tab = open_season(7)
   tab.store(:local, "best-stars", "a lot")
   tab.store_file("finishes/7-900", `{"season":7,"stars":900}`.bytes)

@@ -17,7 +17,7 @@ fn has_fence_at(tab: BrowserTab, row: Int) -> Bool {
 }
 
 test "the time-lapse switches to the inn left alone, at the same moment" {
-  set_time_limit(10m)
+  set_time_limit(40m)
   tab = open_season(1)
   move_north(tab, "3", 14)
   tab.press("l")

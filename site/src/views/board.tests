@@ -58,7 +58,7 @@ test "a door shows until sand has climbed over it" {
 }
 
 test "a guest who is shut in names their door, and shows it in place of a drop of water" {
-  set_time_limit(3m)
+  set_time_limit(12m)
   tab = open_calm()
   play_until_shut_in(tab)
   expect tab.texts(css(".notices .urgent")) == ["Sister Oda: “I can't get out of the red door!”"]

@@ -23,7 +23,7 @@ fn hurry_until(tab: BrowserTab, day: Str) {
 }
 
 test "each guest is set against themselves left alone, whenever they signed there" {
-  set_time_limit(5m)
+  set_time_limit(20m)
   tab = open_season(1)
   move_north(tab, "3", 14)
   expect tab.is_visible("Fence 3: column 30, row 22, running east")

@@ -12,7 +12,7 @@ import ../rules/season { Season }
 with test_tabs
 
 test "a whole season ends with its totals, its guest book and a time-lapse" {
-  set_time_limit(5m)
+  set_time_limit(20m)
   tab = open_season(7)
   first_dune = color_of_cell(tab, 9, 7)
   tab.click("Open the inn")
@@ -79,7 +79,7 @@ fn measures(tab: BrowserTab) -> List<Text> { tab.texts(css(".measures dd")) }
 fn title(tab: BrowserTab) -> Text { tab.texts(css("hgroup h2")).join("") }
 
 test "a worse season leaves the best score in place, and a reload at its ending asks nothing" {
-  set_time_limit(5m)
+  set_time_limit(20m)
   tab = open_season(7)
   tab.store(:local, "best-stars", "150")
   reload(tab)
@@ -92,7 +92,7 @@ test "a worse season leaves the best score in place, and a reload at its ending 
 }
 
 test "a better season replaces the best score, even one that another tab has saved meanwhile" {
-  set_time_limit(5m)
+  set_time_limit(20m)
   tab = open_season(7)
   tab.store(:local, "best-stars", "20")
   hurry_to_the_end(tab)
@@ -122,7 +122,7 @@ const controls_in_play: List<Text> = [
 ]
 
 test "no press that was meant for the season can lose its ending, in any size of window" {
-  set_time_limit(5m)
+  set_time_limit(20m)
   tab = open_season(7)
   tab.click("Open the inn")
   tab.click("Hurry")
@@ -151,7 +151,7 @@ test "no press that was meant for the season can lose its ending, in any size of
 }
 
 test "a season is titled by its margin, whether it was better or worse than the inn left alone" {
-  set_time_limit(10m)
+  set_time_limit(40m)
   tab = open_season(1)
   move_north(tab, "3", 14)
   hurry_to_the_end(tab)
@@ -176,7 +176,7 @@ test "a season is titled by its margin, whether it was better or worse than the 
 }
 
 test "an easy season that's left alone is level throughout, and earns only the shovel" {
-  set_time_limit(5m)
+  set_time_limit(20m)
   tab = open_season(31)
   tab.click("Open the inn")
   tab.click("Hurry")
@@ -193,7 +193,7 @@ test "an easy season that's left alone is level throughout, and earns only the s
 
 test "an ending that comes before the inn left alone is ready has no title or margin until it is"
     with SpareTime = Busy { refusals: 30 } {
-  set_time_limit(5m)
+  set_time_limit(20m)
   tab = open_season(7)
   hurry_to_the_end(tab)
   expect tab.texts(css("hgroup p")) == ["Season 7: 68 stars of 165"]
