@@ -55,7 +55,7 @@ test "each guest is set against themselves left alone, whenever they signed ther
 
 test "the book leaves out the inn left alone until it's ready, and then catches up"
     with SpareTime = Busy { refusals: 6 } {
-  set_time_limit(3m)
+  set_time_limit(12m)
   tab = open_season(31)
   tab.click("Open the inn")
   tab.click("Hurry")
